@@ -1,0 +1,16 @@
+# Notes
+
+## Open questions about the spec
+- **Does halving lower a full counter?** SPEC.md says that a full counter stays at its maximum, and half of an unknown count is still unknown, so `halve` leaves it full. A cache that ages its counts wants the opposite, and gets it from `halve_lossy`.
+- **What does "relative error" measure?** We take it as the standard deviation over the true count, at its worst for any mix of additions and merges. It isn't a limit on each estimate, which no such counter can give.
+- **Which "bit width" must a layout fit?** The caller's `max_bits`, which is 8 ("a byte or less") unless they ask for another, up to 32.
+- **Should the range have headroom?** We add none. The layout's maximum is at least the range, so a count near the maximum may fill its counter early.
+
+## Rules that must always hold
+1. My counts are exact up to the layout's threshold, whatever random numbers I supply.
+2. Adding or merging never lowers an estimate.
+3. Changing one counter never disturbs another.
+4. A full counter stays at its maximum and says so, until I reset it or call `halve_lossy`.
+5. The layout I get has the range and accuracy I asked for, within my bit width. I'm refused only if no layout has.
+6. Short of the maximum, estimates are right on average, after any additions, merges and halvings.
+7. The spread doesn't understate the error on average, and is 0 only for an exact count.
