@@ -1,0 +1,39 @@
+// A slow and obvious counter for the tests to compare with. It works on values and not on codes,
+// and calls none of the package's functions.
+import ./layouts { Layout }
+
+// The distance between the values on either side of a count. A value has one more significant bit
+// than the mantissa stores.
+pub fn gap_at(layout: Layout, count: i128) -> i128 {
+  var gap: i128 = 1
+  while count / gap >= 2.pow(layout.mantissa_bits + 1) { gap *= 2 }
+  gap
+}
+
+pub fn maximum(layout: Layout) -> u64 {
+  var value: i128 = 2.pow(layout.mantissa_bits + 1) - 1
+  for _ in 2..2.pow(layout.exponent_bits) {
+    if value * 2 <= u64.max_value() { value *= 2 }
+  }
+
+  u64(value)
+}
+
+pub fn added(layout: Layout, value: u64, amount: u64, random: u64) -> u64 {
+  sum = i128(value) + i128(amount)
+  if sum >= maximum(layout) { return maximum(layout) }
+  gap = gap_at(layout, sum)
+  below = sum - sum % gap
+  u64(if i128(random) % gap < sum % gap { below + gap } else { below })
+}
+
+pub fn all_layouts() -> List<Layout> {
+  var found = List<Layout>()
+  for exponent_bits in 1..=6 {
+    for mantissa_bits in 0..=32 - exponent_bits {
+      found.push(Layout { exponent_bits, mantissa_bits })
+    }
+  }
+
+  found
+}
