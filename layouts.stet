@@ -23,6 +23,48 @@ pub type MantissaBits = Int where 0 <= it < max_width
 pub data Layout { exponent_bits: ExponentBits, mantissa_bits: MantissaBits }
   where exponent_bits + mantissa_bits <= max_width
 
+// Why no layout was chosen.
+pub type Refusal =
+  | needs_bits(Width)  // It would fit if max_bits were this large.
+  | out_of_reach
+  | invalid_error
+
+pub Refusal is Shown {
+  fn text(self) -> Text {
+    match self {
+      :needs_bits(width) => "that range and accuracy need {width} bits, which is more than max_bits"
+      :out_of_reach => "no counter of up to {max_width} bits has that range and accuracy"
+      :invalid_error => "the relative error has to be a number that's at least 0"
+    }
+  }
+}
+
+// Returns the narrowest layout that reaches max_count within a relative error, such as 0.25 for
+// 25%. Of those that are equally narrow, it returns the most accurate.
+pub fn Layout.choose(max_count: u64, relative_error: F64, max_bits: Width = 8) -> Layout
+    fails Refusal {
+  if relative_error.is_nan() or relative_error < 0.0 { fail :invalid_error }
+  layout = narrowest(max_count, relative_error) else fail :out_of_reach
+  if layout.width() > max_bits { fail :needs_bits(layout.width()) }
+  layout
+}
+
+fn narrowest(max_count: u64, relative_error: F64) -> Layout? {
+  for width in 1..max_width + 1 {
+    for exponent_bits in 1..min(width, max_exponent_bits) + 1 {
+      layout = Layout { exponent_bits, mantissa_bits: width - exponent_bits }
+      if layout.meets(max_count, relative_error) { return layout }
+    }
+  }
+
+  none
+}
+
+// Whether this layout has at least that range and accuracy.
+pub fn Layout.meets(self, max_count: u64, relative_error: F64) -> Bool {
+  @maximum() >= max_count and @relative_error() <= relative_error
+}
+
 // The bits that each counter takes.
 pub fn Layout.width(self) -> Width { @exponent_bits + @mantissa_bits }
 
@@ -31,6 +73,18 @@ pub fn Layout.maximum(self) -> u64 { value_of(self, full_code(self)) }
 
 // Counts up to and including this threshold are exact.
 pub fn Layout.exact_up_to(self) -> u64 { min(u64(2) << @mantissa_bits, full_code(self)) }
+
+// The most that an estimate's standard deviation can be, as a fraction of the true count, after any
+// additions and merges.
+pub fn Layout.relative_error(self) -> F64 {
+  // With one exponent bit, the counter is a plain integer.
+  if @exponent_bits == 1 { return 0.0 }
+
+  // With M mantissas, rounding a count that's r past the value v adds at most r·v/M to the
+  // variance, while the count's square grows by at least 2·r·v. So the variance stays within
+  // count²/2M.
+  (1.0 / F64(2 << @mantissa_bits)).sqrt()
+}
 
 // The largest code. That's all ones, unless its value wouldn't fit in a u64.
 pub fn full_code(layout: Layout) -> u64 {

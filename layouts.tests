@@ -56,3 +56,50 @@ test "a sum past the end of a u64 fills the counter" {
     }
   }
 }
+
+test "the narrowest layout is chosen" {
+  expect Layout.choose(4_000_000_000, 0.25) == byte
+  expect Layout.choose(1_000_000_000, 0.75) == Layout { exponent_bits: 5, mantissa_bits: 0 }
+  expect Layout.choose(100_000, 0.18) == Layout { exponent_bits: 4, mantissa_bits: 4 }
+  expect Layout.choose(4_000_000_000, 0.01, max_bits: 32).width() == 18
+  expect Layout.choose(0, F64.infinity()).width() == 1
+}
+
+test "a small range gets a plain integer, if that's as narrow" {
+  expect Layout.choose(255, 0.0).exact_up_to() == 255
+  expect Layout.choose(15, 0.4).exact_up_to() == 15
+}
+
+test "a range or an accuracy that's just too much is refused, with the width that it needs" {
+  expect Layout.choose(16_106_127_360, 0.25) == byte
+  expect Layout.choose(16_106_127_361, 0.25) fails :needs_bits(9)
+  expect Layout.choose(4_000_000_000, 0.2499) fails :needs_bits(9)
+  expect Layout.choose(4_000_000_000, 0.25, max_bits: 7) fails :needs_bits(8)
+  expect Layout.choose(256, 0.0) fails :needs_bits(9)
+}
+
+test "what no width could give is refused" {
+  expect Layout.choose(1 << 32, 0.0, max_bits: 32) fails :out_of_reach
+  expect Layout.choose(u64.max_value(), 1.0, max_bits: 32) fails :out_of_reach
+  expect Layout.choose(10, each(-0.1, 0.0 / 0.0)) fails :invalid_error
+}
+
+test "choosing matches a search of all layouts" (
+  count: u64,
+  shift: u8,
+  parts: u8,
+  max_bits: Width,
+) {
+  max_count = count >> (shift % 64)
+  error = F64(parts) / 256.0
+  suitable = model.all_layouts().filter(layout => {
+    model.maximum(layout) >= max_count and layout.relative_error() <= error
+  })
+
+  match suitable.min_by(layout => (layout.width(), layout.relative_error())) {
+    none => expect Layout.choose(max_count, error, max_bits) fails :out_of_reach
+    some(best) if best.width() <= max_bits =>
+      expect Layout.choose(max_count, error, max_bits) == best
+    some(_) => expect Layout.choose(max_count, error, max_bits) fails :needs_bits(_)
+  }
+}
