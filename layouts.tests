@@ -91,7 +91,7 @@ test "choosing matches a search of all layouts" (
   max_bits: Width,
 ) {
   max_count = count >> (shift % 64)
-  error = F64(parts) / 256.0
+  error = F64(parts) / each(256.0, 1e7)
   suitable = model.all_layouts().filter(layout => {
     model.maximum(layout) >= max_count and layout.relative_error() <= error
   })
