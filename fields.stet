@@ -1,0 +1,31 @@
+// Bit fields in a row of words, lowest bit first. A field may cross from one word into the next, so
+// no bits are wasted at any width.
+
+pub type FieldWidth = Int where 1 <= it <= 64
+
+pub fn low_mask(width: FieldWidth) -> u64 { u64.max_value() >> (64 - width) }
+
+// Returns the field that begins at bit `start`.
+pub inline fn load(words: [u64], start: Int, width: FieldWidth) -> u64 {
+  require start >= 0
+
+  at = start / 64
+  offset = start % 64
+  var field = words[at] >> offset
+  if offset + width > 64 { field |= words[at + 1] <<% (64 - offset) }
+  field & low_mask(width)
+}
+
+// Overwrites the field that begins at bit `start`.
+pub inline fn store(edit words: [u64], start: Int, width: FieldWidth, field: u64) {
+  require start >= 0, field <= low_mask(width)
+
+  at = start / 64
+  offset = start % 64
+  mask = low_mask(width)
+  words[at] = (words[at] & ~(mask <<% offset)) | (field <<% offset)
+  if offset + width > 64 {
+    stored = 64 - offset
+    words[at + 1] = (words[at + 1] & ~(mask >> stored)) | (field >> stored)
+  }
+}
