@@ -103,3 +103,22 @@ test "choosing matches a search of all layouts" (
     some(_) => expect Layout.choose(max_count, error, max_bits) fails :needs_bits(_)
   }
 }
+
+// This is the step of the induction behind relative_error, with an exact sum over all outcomes.
+test "an addition's variance is within its share of the stated error" {
+  layout = Layout { exponent_bits: 5, mantissa_bits: each(0..4) }
+  for start in u64(0)..40 {
+    code = added(layout, 0, start, u64.max_value())
+    before = F64(value_of(layout, code))
+    for amount in u64(0)..24 {
+      after = before + F64(amount)
+      var variance = 0.0
+      for draw in u64(0)..32 {
+        variance += (F64(value_of(layout, added(layout, code, amount, draw))) - after).powi(2)
+          / 32.0
+      }
+
+      expect variance <= layout.relative_error().powi(2) * (after * after - before * before)
+    }
+  }
+}

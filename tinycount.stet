@@ -12,12 +12,29 @@ pub module
 
 import ./fields
 import ./layouts { full_code, value_of }
+import ./spread
 
 pub type Layout = layouts.Layout
 pub type Refusal = layouts.Refusal
 pub type Width = layouts.Width
 pub type ExponentBits = layouts.ExponentBits
 pub type MantissaBits = layouts.MantissaBits
+
+pub data Estimate {
+  value: u64,
+
+  // The value's estimated standard deviation. It's 0 only if the value is exact, and it's infinite
+  // for a full counter, since that may have missed any amount.
+  spread: F64,
+  is_full: Bool,
+}
+
+pub Estimate is Shown {
+  fn text(self) -> Text {
+    if @is_full { return "{@value} (full)" }
+    if @spread == 0.0 { "{@value}" } else { "{@value} ± {@spread.ceil().to_fixed(0)}" }
+  }
+}
 
 // Counter i has the `layout.width()` bits that begin at bit `i * layout.width()`.
 pub type Counters { pub readonly size: Size, pub readonly layout: Layout, words: List<u64> }
@@ -42,6 +59,18 @@ pub fn Counters.is_full(self, index: Int) -> Bool {
   require 0 <= index < @size
 
   @code(index) == full_code(@layout)
+}
+
+// Returns a counter's estimated count, and how far to trust it.
+pub fn Counters.estimate(self, index: Int) -> Estimate {
+  require 0 <= index < @size
+
+  value = @get(index)
+  if @is_full(index) {
+    return Estimate { value, spread: F64.infinity(), is_full: true }
+  }
+
+  Estimate { value, spread: spread.variance(@layout, value).sqrt(), is_full: false }
 }
 
 // Adds an amount to a counter. That takes one step and one random number, whatever the amount.

@@ -67,3 +67,11 @@ test "an index past the end is a mistake" {
     counters
   }) fails tasks.StopReport { .. }
 }
+
+test "an estimate says whether it's exact, approximate or full" {
+  var counters = Counters(5, byte)
+  for index, amount in [0, 15, 17, 1000, u64.max_value()] { counters.add(index, amount, 63) }
+  shown = List.filled_by(5, index => "{counters.estimate(index)}")
+  expect shown == ["0", "15", "16 ± 1", "960 ± 197", "16106127360 (full)"]
+  expect counters.estimate(4).spread == F64.infinity()
+}

@@ -1,0 +1,26 @@
+// How far an estimate is likely to be from the true count.
+import ./layouts { Layout }
+
+// Estimates the variance of a counter that shows this value. Crossing a gap by ones adds gap² - gap
+// to the variance, and this is that sum over all the gaps below the value (Csűrös, "Approximate
+// counting with a floating-point counter", 2010). Larger additions and merges round less often, so
+// for those it errs on the high side.
+pub fn variance(layout: Layout, value: u64) -> F64 {
+  if value < layout.exact_up_to() { return 0.0 }
+
+  // At the threshold the sum is still 0, but the count may have been rounded down to it.
+  if value == layout.exact_up_to() { return 1.0 }
+
+  // The gaps add up to the value. The last term makes up for those below the threshold, which are
+  // 1 and not fractions.
+  squared_gaps(layout, value) - F64(value) + F64(2 << layout.mantissa_bits) / 3.0
+}
+
+// The sum of the squares of the gaps below a value, if gaps went on halving all the way down to 0.
+fn squared_gaps(layout: Layout, value: u64) -> F64 {
+  require value > 0
+
+  power_of_two = F64(u64(1) << (value.bit_width() - 1))
+  gap = power_of_two / F64(1 << layout.mantissa_bits)
+  gap * (F64(value) - power_of_two * 2.0 / 3.0)
+}

@@ -1,0 +1,59 @@
+// Gives many counters the same true count, and compares their errors with what the package
+// promises. The seeds are fixed, and each tolerance is several times the error of the sample.
+import random
+import tinycount { Counters, Layout }
+
+const sample_size = 4000
+
+fn sample(mantissa_bits: Int) -> Counters {
+  Counters(sample_size, Layout { exponent_bits: 5, mantissa_bits })
+}
+
+fn add_to_all(edit counters: Counters, amount: u64, times: Int, edit rng: random.Rng) {
+  for index in 0..counters.size {
+    for _ in 0..times { counters.add(index, amount, rng.next()) }
+  }
+}
+
+// The error and the spread are root mean squares.
+data Summary { bias: F64, error: F64, spread: F64 }
+
+fn summarize(counters: Counters, true_count: F64) -> Summary {
+  var errors = 0.0, squared_errors = 0.0, squared_spreads = 0.0
+  for index in 0..counters.size {
+    estimate = counters.estimate(index)
+    error = F64(estimate.value) - true_count
+    errors += error
+    squared_errors += error * error
+    squared_spreads += estimate.spread * estimate.spread
+  }
+
+  size = F64(counters.size)
+  Summary {
+    bias: errors / size,
+    error: (squared_errors / size).sqrt(),
+    spread: (squared_spreads / size).sqrt(),
+  }
+}
+
+fn Summary.is_unbiased(self) -> Bool { @bias.abs() <= 4.0 * @error / F64(sample_size).sqrt() }
+
+test "counting by ones is unbiased, and its spread is its real error" {
+  var rng = random.new(4), counters = sample(each(1, 3))
+  add_to_all(edit counters, 1, 100, edit rng)
+  summary = summarize(counters, 100.0)
+  expect summary.is_unbiased()
+  expect 0.92 < summary.spread / summary.error < 1.08
+  expect summary.error <= 100.0 * counters.layout.relative_error()
+}
+
+test "weighted additions are unbiased, and within their spread and the layout's error" {
+  var rng = random.new(5), counters = sample(each(0, 3))
+  amount: u64 = each(7, 123_457)
+  add_to_all(edit counters, amount, 10, edit rng)
+  true_count = F64(amount * 10)
+  summary = summarize(counters, true_count)
+  expect summary.is_unbiased()
+  expect 0.0 < summary.error <= summary.spread
+  expect summary.error <= true_count * counters.layout.relative_error()
+}
