@@ -11,6 +11,7 @@
 pub module
 
 import ./fields
+import ./groups { Lanes, group_width }
 import ./layouts { full_code, value_of }
 import ./spread
 
@@ -33,6 +34,18 @@ pub Estimate is Shown {
   fn text(self) -> Text {
     if @is_full { return "{@value} (full)" }
     if @spread == 0.0 { "{@value}" } else { "{@value} ± {@spread.ceil().to_fixed(0)}" }
+  }
+}
+
+// Why two arrays can't be merged.
+pub type Mismatch = different_sizes | different_layouts
+
+pub Mismatch is Shown {
+  fn text(self) -> Text {
+    match self {
+      :different_sizes => "can't merge arrays that have different numbers of counters"
+      :different_layouts => "can't merge counters that have different layouts"
+    }
   }
 }
 
@@ -85,6 +98,31 @@ pub fn Counters.reset(edit self, index: Int) {
   require 0 <= index < @size
 
   @set_code(index, 0)
+}
+
+// Adds each of other's counters to the one at the same index here. A counter that's full in either
+// array ends up full. The two have to have been counted with different random numbers, or their
+// errors go the same way, and the spread understates them.
+pub fn Counters.merge(edit self, other: Counters, random: fn() -> u64) fails Mismatch {
+  if other.size != @size { fail :different_sizes }
+  if other.layout != @layout { fail :different_layouts }
+
+  lanes = Lanes(@layout)
+  @rewrite_groups((group, start, width) => {
+    lanes.merged(group, fields.load(other.words, start, width), random)
+  })
+}
+
+// Replaces each group of counters by `change(group, first bit, width in bits)`. The last group may
+// be short, and then its unused lanes are 0 and have to stay so.
+inline fn Counters.rewrite_groups(edit self, change: fn(u64, Int, fields.FieldWidth) -> u64) {
+  end = @size * @layout.width()
+  step = group_width(@layout)
+  for start in 0..end by step {
+    width = min(step, end - start)
+    changed = change(fields.load(@words, start, width), start, width)
+    fields.store(edit @words, start, width, changed)
+  }
 }
 
 inline fn Counters.code(self, index: Size) -> u64 {

@@ -75,3 +75,41 @@ test "an estimate says whether it's exact, approximate or full" {
   expect shown == ["0", "15", "16 ± 1", "960 ± 197", "16106127360 (full)"]
   expect counters.estimate(4).spread == F64.infinity()
 }
+
+// Runs of empty, small and varied counters, some of them full, so that every shortcut is taken.
+fn varied(size: Size, layout: Layout, edit rng: random.Rng) -> Counters {
+  var counters = Counters(size, layout), limit = u64(0)
+  full = full_code(layout)
+  threshold = layout.exact_up_to()
+  for index in 0..size {
+    if index % 20 == 0 {
+      limit = [0, (threshold - 1) / 2, threshold, full][rng.below(4)]
+    }
+
+    counters.set_code(index, if rng.chance(0.1) { limit } else { rng.next() % (limit + 1) })
+  }
+
+  counters
+}
+
+test "merging matches the model, in every layout" {
+  size = each(0, 1, 64, 333)
+  var rng = random.new(size)
+  for layout in model.all_layouts() {
+    var counters = varied(size, layout, edit rng)
+    other = varied(size, layout, edit rng)
+    draw = rng.next()
+    expected = List.filled_by(size, i => model.added(layout, counters.get(i), other.get(i), draw))
+    counters.merge(other, () => draw)
+    expect counters.values() == expected
+  }
+}
+
+test "arrays that don't match are refused, and nothing changes" {
+  var counters = Counters(2, byte)
+  counters.add(0, 5, 0)
+  same_width = Layout { exponent_bits: 4, mantissa_bits: 4 }
+  expect counters.merge(Counters(3, byte), () => 0) fails :different_sizes
+  expect counters.merge(Counters(2, same_width), () => 0) fails :different_layouts
+  expect counters.values() == [5, 0]
+}

@@ -57,3 +57,18 @@ test "weighted additions are unbiased, and within their spread and the layout's 
   expect 0.0 < summary.error <= summary.spread
   expect summary.error <= true_count * counters.layout.relative_error()
 }
+
+test "merged shards are unbiased, and within their spread and the layout's error" {
+  mantissa_bits = each(1, 3)
+  var rng = random.new(6), total = sample(mantissa_bits)
+  for _ in 0..8 {
+    var shard = sample(mantissa_bits)
+    add_to_all(edit shard, 1, 25, edit rng)
+    total.merge(shard, () => rng.next())
+  }
+
+  summary = summarize(total, 200.0)
+  expect summary.is_unbiased()
+  expect 0.0 < summary.error <= summary.spread
+  expect summary.error <= 200.0 * total.layout.relative_error()
+}
