@@ -1,7 +1,7 @@
 // Work on a group of counters at once. A group is as many neighboring counters as fit in a u64, and
 // each one's place in it is a lane.
 import ./fields { low_mask }
-import ./layouts { Layout, added, value_of }
+import ./layouts { Layout, added, full_code, value_of }
 
 // What's worked out once for a pass over all the groups.
 pub type Lanes {
@@ -31,4 +31,35 @@ pub inline fn Lanes.merged(self, mine: u64, theirs: u64, random: fn() -> u64) ->
   }
 
   sums
+}
+
+// Halves the value in every lane. Each lane has a bit of `random` to itself.
+pub inline fn Lanes.halved(self, group: u64, random: u64) -> u64 {
+  // From exponent 2 up, lowering the exponent by one halves the value exactly.
+  is_large = @nonzero(group & ~(@ones * low_mask(@layout.mantissa_bits + 1)))
+  large = group & @whole_lanes(is_large)
+  large_halves = large - (is_large << @layout.mantissa_bits)
+
+  // Below that, a code is its own value, and an odd one is rounded by the toss of a coin.
+  small = group - large
+  small_halves = ((small & ~@ones) >> 1) + (small & @ones & random)
+  large_halves | small_halves
+}
+
+// All the bits of the lanes that hold a full counter.
+pub inline fn Lanes.full(self, group: u64) -> u64 {
+  @whole_lanes(@ones & ~@nonzero(group ^ (@ones * full_code(@layout))))
+}
+
+// The lowest bit of each lane that isn't 0. Adding ones to all but a lane's top bit carries into
+// that bit if any of the others was set, and never into the next lane.
+inline fn Lanes.nonzero(self, group: u64) -> u64 {
+  top = @layout.width() - 1
+  below_top = (@ones << top) - @ones
+  ((((group & below_top) + below_top) | group) >> top) & @ones
+}
+
+// Copies each lane's lowest bit to all of its bits.
+inline fn Lanes.whole_lanes(self, lowest_bits: u64) -> u64 {
+  lowest_bits * low_mask(@layout.width())
 }

@@ -27,6 +27,10 @@ pub fn added(layout: Layout, value: u64, amount: u64, random: u64) -> u64 {
   u64(if i128(random) % gap < sum % gap { below + gap } else { below })
 }
 
+pub fn halved(value: u64, goes_up: Bool) -> u64 {
+  if goes_up { value.ceil_div(2) } else { value / 2 }
+}
+
 pub fn all_layouts() -> List<Layout> {
   var found = List<Layout>()
   for exponent_bits in 1..=6 {

@@ -16,6 +16,14 @@ pub fn variance(layout: Layout, value: u64) -> F64 {
   squared_gaps(layout, value) - F64(value) + F64(2 << layout.mantissa_bits) / 3.0
 }
 
+// The same for a counter that may have been halved, apart from the rounding of odd values. A small
+// value may then be what's left of a large and inexact one, so this has no exact range. It's at
+// least the sum above, and falls to a quarter when the value is halved, just as the real variance
+// does.
+pub fn variance_after_halving(layout: Layout, value: u64) -> F64 {
+  if value == 0 or layout.relative_error() == 0.0 { 0.0 } else { squared_gaps(layout, value) }
+}
+
 // The sum of the squares of the gaps below a value, if gaps went on halving all the way down to 0.
 fn squared_gaps(layout: Layout, value: u64) -> F64 {
   require value > 0

@@ -45,4 +45,18 @@ fn covers_merges(layout: Layout, variance_at: fn(u64) -> F64) -> Bool {
 test "a merge never leaves the variance understated" {
   layout = Layout { exponent_bits: 5, mantissa_bits: each(0..5) }
   expect covers_merges(layout, value => earned(layout, value))
+  expect covers_merges(layout, value => variance_after_halving(layout, value))
+}
+
+test "a halving never leaves the variance understated" {
+  for layout in model.all_layouts().filter(layout => layout.width() <= 8) {
+    for code in 0..full_code(layout) {
+      value = value_of(layout, code)
+      before = variance_after_halving(layout, value)
+      expect before >= earned(layout, value)
+
+      halves = [value / 2, value.ceil_div(2)].map(half => variance_after_halving(layout, half))
+      expect (halves[0] + halves[1]) / 2.0 >= before / 4.0
+    }
+  }
 }

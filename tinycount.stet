@@ -49,8 +49,18 @@ pub Mismatch is Shown {
   }
 }
 
-// Counter i has the `layout.width()` bits that begin at bit `i * layout.width()`.
-pub type Counters { pub readonly size: Size, pub readonly layout: Layout, words: List<u64> }
+// A fixed number of counters with one layout.
+pub type Counters {
+  pub readonly size: Size,
+  pub readonly layout: Layout,
+
+  // Counter i has the `layout.width()` bits that begin at bit `i * layout.width()`.
+  words: List<u64>,
+
+  // The most variance that halving odd values may have left in any one counter. It's 0 only if
+  // neither this array nor any that was merged into it has been halved.
+  halving_variance: F64 = 0.0,
+}
 
 // Returns `size` counters, all at 0.
 pub fn Counters.new(size: Size, layout: Layout) -> Counters {
@@ -83,7 +93,12 @@ pub fn Counters.estimate(self, index: Int) -> Estimate {
     return Estimate { value, spread: F64.infinity(), is_full: true }
   }
 
-  Estimate { value, spread: spread.variance(@layout, value).sqrt(), is_full: false }
+  Estimate { value, spread: @variance(value).sqrt(), is_full: false }
+}
+
+fn Counters.variance(self, value: u64) -> F64 {
+  if @halving_variance == 0.0 { return spread.variance(@layout, value) }
+  spread.variance_after_halving(@layout, value) + @halving_variance
 }
 
 // Adds an amount to a counter. That takes one step and one random number, whatever the amount.
@@ -111,7 +126,32 @@ pub fn Counters.merge(edit self, other: Counters, random: fn() -> u64) fails Mis
   @rewrite_groups((group, start, width) => {
     lanes.merged(group, fields.load(other.words, start, width), random)
   })
+
+  @halving_variance += other.halving_variance
 }
+
+// Halves every count, as a way to let old events fade. An odd count goes up or down at random. A
+// full counter stays full, since half of its true count may still be past the maximum.
+pub fn Counters.halve(edit self, random: fn() -> u64) {
+  lanes = Lanes(@layout)
+  @rewrite_groups((group, _, _) => {
+    full = lanes.full(group)
+    (group & full) | lanes.halved(group & ~full, random())
+  })
+
+  @record_halving()
+}
+
+// Halves every count, even in full counters. Those go on from half of the maximum, with no sign of
+// what they missed, so their estimates may be too low by more than their spread.
+pub fn Counters.halve_lossy(edit self, random: fn() -> u64) {
+  lanes = Lanes(@layout)
+  @rewrite_groups((group, _, _) => lanes.halved(group, random()))
+  @record_halving()
+}
+
+// Halving quarters the variance so far, and being off by a half either way adds a quarter.
+fn Counters.record_halving(edit self) { @halving_variance = @halving_variance / 4.0 + 0.25 }
 
 // Replaces each group of counters by `change(group, first bit, width in bits)`. The last group may
 // be short, and then its unused lanes are 0 and have to stay so.

@@ -113,3 +113,46 @@ test "arrays that don't match are refused, and nothing changes" {
   expect counters.merge(Counters(2, same_width), () => 0) fails :different_layouts
   expect counters.values() == [5, 0]
 }
+
+test "both kinds of halving match the model, in every layout" {
+  size = each(0, 1, 64, 333)
+  goes_up = each(false, true)
+  draw = if goes_up { u64.max_value() } else { 0 }
+  var rng = random.new(size)
+  for layout in model.all_layouts() {
+    var counters = varied(size, layout, edit rng)
+    var lossy = copy counters
+    before = counters.values()
+    maximum = model.maximum(layout)
+
+    counters.halve(() => draw)
+    expect counters.values() == before.map(value => {
+      if value == maximum { value } else { model.halved(value, goes_up) }
+    })
+
+    lossy.halve_lossy(() => draw)
+    expect lossy.values() == before.map(value => model.halved(value, goes_up))
+  }
+}
+
+test "counters in one word are rounded independently when they're halved" {
+  var rng = random.new(7), outcomes = Set<List<u64>>()
+  for _ in 0..200 {
+    var counters = Counters(4, byte)
+    for index in 0..4 { counters.add(index, 1, 0) }
+    counters.halve(() => rng.next())
+    outcomes.add(counters.values())
+  }
+
+  expect outcomes.size == 16
+}
+
+test "a large count that's halved below the threshold isn't called exact, even after a merge" {
+  var counters = Counters(1, byte), total = Counters(1, byte)
+  counters.add(0, 1000, 0)
+  for _ in 0..7 { counters.halve(() => 0) }
+  expect "{counters.estimate(0)}" == "8 ± 2"
+
+  total.merge(counters, () => 0)
+  expect total.estimate(0) == counters.estimate(0)
+}

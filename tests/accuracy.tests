@@ -72,3 +72,33 @@ test "merged shards are unbiased, and within their spread and the layout's error
   expect 0.0 < summary.error <= summary.spread
   expect summary.error <= 200.0 * total.layout.relative_error()
 }
+
+test "a count that fades to nothing stays unbiased, and within its spread" {
+  var rng = random.new(8), counters = sample(3), true_count = 100.0
+  add_to_all(edit counters, 1, 100, edit rng)
+  for _ in 0..10 {
+    counters.halve(() => rng.next())
+    true_count /= 2.0
+    summary = summarize(counters, true_count)
+    expect summary.is_unbiased()
+    expect 0.0 < summary.error <= summary.spread
+    expect summary.spread <= 1.3 * summary.error + 0.6
+  }
+}
+
+test "a mix of additions, merges and halvings is unbiased, and within its spread" {
+  layout = each(Layout.choose(1_000_000_000, 0.25), Layout.choose(255, 0.0))
+  var rng = random.new(9), total = Counters(sample_size, layout), true_count = 0.0
+  for _ in 0..6 {
+    var shard = Counters(sample_size, layout)
+    add_to_all(edit shard, 3, 15, edit rng)
+    shard.halve(() => rng.next())
+    total.merge(shard, () => rng.next())
+    add_to_all(edit total, 1, 5, edit rng)
+    total.halve_lossy(() => rng.next())
+    true_count = (true_count + 22.5 + 5.0) / 2.0
+    summary = summarize(total, true_count)
+    expect summary.is_unbiased()
+    expect 0.0 < summary.error <= summary.spread
+  }
+}
