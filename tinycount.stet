@@ -108,6 +108,21 @@ pub fn Counters.add(edit self, index: Int, amount: u64, random: u64) {
   @set_code(index, layouts.added(@layout, @code(index), amount, random))
 }
 
+const prefetch_distance = 16
+
+// Adds 1 to the counter at each of these indexes, which may repeat. In an array that's too large
+// for the cache, this is faster than calling `add` for each, since it fetches counters ahead of
+// time.
+pub fn Counters.increment_all(edit self, indexes: [Int], random: fn() -> u64) {
+  for at, index in indexes {
+    if indexes.get(at + prefetch_distance) is some(later) {
+      @words.prefetch(later * @layout.width() / 64)
+    }
+
+    @add(index, 1, random())
+  }
+}
+
 // Sets a counter back to 0, even if it's full.
 pub fn Counters.reset(edit self, index: Int) {
   require 0 <= index < @size

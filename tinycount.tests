@@ -57,6 +57,15 @@ test "adding and resetting match a list of plain values, in every layout" {
   }
 }
 
+test "a batch of increments is the same as adding each" {
+  var rng = random.new(10), batched = Counters(5, byte), single = Counters(5, byte)
+  indexes = List.filled_by(each(0, 1, 16, 17, 500), _ => rng.below(5))
+  var same_rng = copy rng
+  batched.increment_all(indexes, () => rng.next())
+  for index in indexes { single.add(index, 1, same_rng.next()) }
+  expect batched == single
+}
+
 // The last word has room for index 3, so only the check of the index can catch this.
 test "an index past the end is a mistake" {
   index = each(-1, 3)

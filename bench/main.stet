@@ -2,7 +2,7 @@
 import random
 import tinycount { Counters, Layout }
 
-const additions = 50_000_000
+const additions = 10_000_000
 
 fn time(name: Str, operations: Int, work: fn()) {
   start = Clock.monotonic()
@@ -25,6 +25,9 @@ fn run(size: Size, layout: Layout) {
     for _ in 0..additions { counters.add(rng.below(size), 1, rng.next()) }
   })
 
+  indexes = List.filled_by(additions, _ => rng.below(size))
+  time("increment_all", additions, () => counters.increment_all(indexes, () => rng.next()))
+
   var total = u64(0)
   time("get in order", size, () => {
     for index in 0..size { total += counters.get(index) }
@@ -36,7 +39,7 @@ fn run(size: Size, layout: Layout) {
 
   time("halve", size, () => counters.halve(() => rng.next()))
   Console.print(
-    "  counted {total} of {1000 * size + additions}, and the last ended at {counters.estimate(size - 1)}"
+    "  counted {total} of {1000 * size + 2 * additions}, and the last ended at {counters.estimate(size - 1)}"
   )
 }
 
