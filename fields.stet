@@ -1,6 +1,8 @@
 // Bit fields in a row of words, lowest bit first. A field may cross from one word into the next, so
 // no bits are wasted at any width.
 
+part proofs/fields
+
 pub type FieldWidth = Int where 1 <= it <= 64
 
 pub fn low_mask(width: FieldWidth) -> u64 { u64.max_value() >> (64 - width) }
@@ -20,12 +22,32 @@ pub inline fn load(words: [u64], start: Int, width: FieldWidth) -> u64 {
 pub inline fn store(edit words: [u64], start: Int, width: FieldWidth, field: u64) {
   require start >= 0, field <= low_mask(width)
 
+  claim load(words, start, width) == field
+  claim every other: Size {
+    if other + width <= 64 * words.size and (other + width <= start or other >= start + width) {
+      load(words, other, width) == load(old words, other, width)
+    }
+  } by {
+    same_field(words, old words, other, width)
+  }
+
   at = start / 64
   offset = start % 64
   mask = low_mask(width)
   words[at] = (words[at] & ~(mask <<% offset)) | (field <<% offset)
+  prove every k in 0..64 {
+    if k < offset or k >= offset + width { has_bit(words[at], k) == has_bit((old words)[at], k) }
+  } by {
+    first_word_keeps_bit((old words)[at], offset, width, field, k)
+  }
+
   if offset + width > 64 {
     stored = 64 - offset
     words[at + 1] = (words[at + 1] & ~(mask >> stored)) | (field >> stored)
+    prove every k in width - stored..64 {
+      has_bit(words[at + 1], k) == has_bit((old words)[at + 1], k)
+    } by {
+      second_word_keeps_bit((old words)[at + 1], stored, width, field, k)
+    }
   }
 }

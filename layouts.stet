@@ -9,6 +9,8 @@
 // A larger code always has a larger value. A count that falls in the gap between two values is
 // rounded to one of them at random, with the odds that make it right on average.
 
+part proofs/layouts
+
 // Six bits of exponent already reach the end of a u64.
 pub const max_exponent_bits = 6
 
@@ -43,6 +45,21 @@ pub Refusal is Shown {
 // 25%. Of those that are equally narrow, it returns the most accurate.
 pub fn Layout.choose(max_count: u64, relative_error: F64, max_bits: Width = 8) -> Layout
     fails Refusal {
+  claim if succeeds {
+    result.maximum() >= max_count
+      and result.relative_error() <= relative_error
+      and result.width() <= max_bits
+  }
+
+  claim every other: Layout {
+    if relative_error >= 0.0
+        and other.width() <= max_bits
+        and other.maximum() >= max_count
+        and other.relative_error() <= relative_error {
+      succeeds and result.width() <= other.width()
+    }
+  }
+
   if relative_error.is_nan() or relative_error < 0.0 { fail :invalid_error }
   layout = narrowest(max_count, relative_error) else fail :out_of_reach
   if layout.width() > max_bits { fail :needs_bits(layout.width()) }
@@ -51,7 +68,17 @@ pub fn Layout.choose(max_count: u64, relative_error: F64, max_bits: Width = 8) -
 
 fn narrowest(max_count: u64, relative_error: F64) -> Layout? {
   for width in 1..max_width + 1 {
+    invariant every other: Layout {
+      if other.width() < width { not other.meets(max_count, relative_error) }
+    }
+
     for exponent_bits in 1..min(width, max_exponent_bits) + 1 {
+      invariant every other: Layout {
+        if other.width() == width and other.exponent_bits < exponent_bits {
+          not other.meets(max_count, relative_error)
+        }
+      }
+
       layout = Layout { exponent_bits, mantissa_bits: width - exponent_bits }
       if layout.meets(max_count, relative_error) { return layout }
     }
@@ -60,8 +87,7 @@ fn narrowest(max_count: u64, relative_error: F64) -> Layout? {
   none
 }
 
-// Whether this layout has at least that range and accuracy.
-pub fn Layout.meets(self, max_count: u64, relative_error: F64) -> Bool {
+fn Layout.meets(self, max_count: u64, relative_error: F64) -> Bool {
   @maximum() >= max_count and @relative_error() <= relative_error
 }
 
@@ -112,6 +138,18 @@ fn rounded(layout: Layout, count: u64, random: u64) -> u64 {
 
 // Returns a counter's code after an amount of any size is added to it.
 pub fn added(layout: Layout, code: u64, amount: u64, random: u64) -> u64 {
+  spec sum = value_of(layout, code) + amount
+
+  claim result <= full_code(layout)
+  claim if code <= full_code(layout) {
+    result >= code and value_of(layout, result) >= value_of(layout, code)
+  }
+
+  claim if sum <= layout.exact_up_to() { value_of(layout, result) == sum }
+  claim if sum >= layout.maximum() { result == full_code(layout) }
+
   // A sum that's too large for a u64 is past every layout's maximum, so it fills the counter.
-  rounded(layout, value_of(layout, code).saturating_add(amount), random)
+  count = value_of(layout, code).saturating_add(amount)
+  proof rounding_laws(layout, code, count, random)
+  rounded(layout, count, random)
 }

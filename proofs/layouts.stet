@@ -1,0 +1,107 @@
+part of layouts
+
+// A value is its significand shifted left. The significand has one more bit than the mantissa, and
+// that bit is set unless the shift is 0.
+spec fn is_normal(mantissa_bits: Int, significand: Int, shift: Int) -> Bool {
+  0 <= mantissa_bits < 32
+    and 0 <= shift < 64 - mantissa_bits
+    and 0 <= significand < 2 << mantissa_bits
+    and (shift == 0 or significand >= 1 << mantissa_bits)
+}
+
+spec fn significand(layout: Layout, code: u64) -> Int {
+  code - (gap_bits(layout, code) << layout.mantissa_bits)
+}
+
+proof fn normal_form(layout: Layout, code: u64) {
+  require code <= full_code(layout)
+
+  claim is_normal(layout.mantissa_bits, significand(layout, code), gap_bits(layout, code)) by {
+    cases layout.mantissa_bits
+  }
+
+  claim value_of(layout, code) == significand(layout, code) << gap_bits(layout, code)
+}
+
+proof fn count_form(mantissa_bits: MantissaBits, count: u64) {
+  spec shift = (count >> (mantissa_bits + 1)).bit_width()
+
+  claim is_normal(mantissa_bits, count >> shift, shift) by bits
+  claim count < (Int(count >> shift) + 1) << shift
+}
+
+// If one code is below another, so is the whole of its gap.
+proof fn scaled_order(mantissa_bits: Int, low: Int, low_shift: Int, high: Int, high_shift: Int) {
+  require is_normal(mantissa_bits, low, low_shift), is_normal(mantissa_bits, high, high_shift)
+
+  claim if (low_shift << mantissa_bits) + low < (high_shift << mantissa_bits) + high {
+    (low + 1) << low_shift <= high << high_shift
+  }
+
+  if low_shift < high_shift {
+    prove 2 << low_shift <= 1 << high_shift
+    prove (low + 1) << low_shift <= high * (2 << low_shift)
+    prove high * (2 << low_shift) <= high << high_shift
+  }
+}
+
+proof fn values_rise(layout: Layout, low: u64, high: u64) {
+  require low <= high <= full_code(layout)
+
+  claim value_of(layout, low) <= value_of(layout, high)
+
+  normal_form(layout, low)
+  normal_form(layout, high)
+  scaled_order(
+    layout.mantissa_bits,
+    significand(layout, low),
+    gap_bits(layout, low),
+    significand(layout, high),
+    gap_bits(layout, high),
+  )
+}
+
+proof fn rounding_passes_lower_values(layout: Layout, code: u64, count: u64, random: u64) {
+  require code <= full_code(layout), value_of(layout, code) <= count
+
+  claim rounded(layout, count, random) >= code
+
+  shift = (count >> (layout.mantissa_bits + 1)).bit_width()
+  normal_form(layout, code)
+  count_form(layout.mantissa_bits, count)
+  scaled_order(
+    layout.mantissa_bits,
+    count >> shift,
+    shift,
+    significand(layout, code),
+    gap_bits(layout, code),
+  )
+}
+
+proof fn small_counts_are_codes(layout: Layout, count: u64, random: u64) {
+  require count <= layout.exact_up_to()
+
+  claim rounded(layout, count, random) == count by bits
+  claim value_of(layout, count) == count by bits
+}
+
+proof fn rounding_laws(layout: Layout, code: u64, count: u64, random: u64) {
+  spec next = rounded(layout, count, random)
+
+  claim if code <= full_code(layout) and value_of(layout, code) <= count {
+    next >= code and value_of(layout, next) >= value_of(layout, code)
+  }
+
+  claim if count <= layout.exact_up_to() { value_of(layout, next) == count }
+  claim if count >= layout.maximum() { next == full_code(layout) }
+
+  if code <= full_code(layout) and value_of(layout, code) <= count {
+    rounding_passes_lower_values(layout, code, count, random)
+    values_rise(layout, code, next)
+  }
+
+  if count <= layout.exact_up_to() { small_counts_are_codes(layout, count, random) }
+  if count >= layout.maximum() {
+    rounding_passes_lower_values(layout, full_code(layout), count, random)
+  }
+}
