@@ -61,9 +61,13 @@ pub type Counters {
   // neither this array nor any that was merged into it has been halved.
   halving_variance: F64 = 0.0,
 }
+  claim @words.size == (@size * @layout.width()).ceil_div(64)
 
 // Returns `size` counters, all at 0.
 pub fn Counters.new(size: Size, layout: Layout) -> Counters {
+  claim result.size == size and result.layout == layout
+  claim every index in 0..size { result.get(index) == 0 }
+
   Counters { size, layout, words: List.filled((size * layout.width()).ceil_div(64), u64(0)) }
 }
 
@@ -81,12 +85,16 @@ pub fn Counters.get(self, index: Int) -> u64 {
 pub fn Counters.is_full(self, index: Int) -> Bool {
   require 0 <= index < @size
 
+  claim result == (@get(index) == @layout.maximum())
+
   @code(index) == full_code(@layout)
 }
 
 // Returns a counter's estimated count, and how far to trust it.
 pub fn Counters.estimate(self, index: Int) -> Estimate {
   require 0 <= index < @size
+
+  claim result.value == @get(index) and result.is_full == @is_full(index)
 
   value = @get(index)
   if @is_full(index) {
@@ -104,6 +112,17 @@ fn Counters.variance(self, value: u64) -> F64 {
 // Adds an amount to a counter. That takes one step and one random number, whatever the amount.
 pub fn Counters.add(edit self, index: Int, amount: u64, random: u64) {
   require 0 <= index < @size
+
+  spec before = (old self).get(index)
+
+  claim @get(index) >= before
+  claim if before + amount <= @layout.exact_up_to() { @get(index) == before + amount }
+  claim if (old self).is_full(index) or before + amount >= @layout.maximum() {
+    @is_full(index) and @get(index) == @layout.maximum()
+  }
+
+  claim @size == old @size and @layout == old @layout
+  claim every other in 0..@size { other == index or @get(other) == (old self).get(other) }
 
   @set_code(index, layouts.added(@layout, @code(index), amount, random))
 }
@@ -126,6 +145,10 @@ pub fn Counters.increment_all(edit self, indexes: [Int], random: fn() -> u64) {
 // Sets a counter back to 0, even if it's full.
 pub fn Counters.reset(edit self, index: Int) {
   require 0 <= index < @size
+
+  claim @get(index) == 0
+  claim @size == old @size and @layout == old @layout
+  claim every other in 0..@size { other == index or @get(other) == (old self).get(other) }
 
   @set_code(index, 0)
 }
@@ -185,5 +208,10 @@ inline fn Counters.code(self, index: Size) -> u64 {
 }
 
 inline fn Counters.set_code(edit self, index: Size, code: u64) {
+  proved require index < @size
+
+  claim @code(index) == code
+  claim every other in 0..@size { other == index or @code(other) == (old self).code(other) }
+
   fields.store(edit @words, index * @layout.width(), @layout.width(), code)
 }
