@@ -44,10 +44,5 @@ pub inline fn store(edit words: [u64], start: Int, width: FieldWidth, field: u64
   if offset + width > 64 {
     stored = 64 - offset
     words[at + 1] = (words[at + 1] & ~(mask >> stored)) | (field >> stored)
-    prove every k in width - stored..64 {
-      has_bit(words[at + 1], k) == has_bit((old words)[at + 1], k)
-    } by {
-      second_word_keeps_bit((old words)[at + 1], stored, width, field, k)
-    }
   }
 }

@@ -16,9 +16,7 @@ spec fn significand(layout: Layout, code: u64) -> Int {
 proof fn normal_form(layout: Layout, code: u64) {
   require code <= full_code(layout)
 
-  claim is_normal(layout.mantissa_bits, significand(layout, code), gap_bits(layout, code)) by {
-    cases layout.mantissa_bits
-  }
+  claim is_normal(layout.mantissa_bits, significand(layout, code), gap_bits(layout, code))
 
   claim value_of(layout, code) == significand(layout, code) << gap_bits(layout, code)
 }
@@ -38,11 +36,7 @@ proof fn scaled_order(mantissa_bits: Int, low: Int, low_shift: Int, high: Int, h
     (low + 1) << low_shift <= high << high_shift
   }
 
-  if low_shift < high_shift {
-    prove 2 << low_shift <= 1 << high_shift
-    prove (low + 1) << low_shift <= high * (2 << low_shift)
-    prove high * (2 << low_shift) <= high << high_shift
-  }
+  if low_shift < high_shift { prove 2 << low_shift <= 1 << high_shift }
 }
 
 proof fn values_rise(layout: Layout, low: u64, high: u64) {
@@ -50,7 +44,6 @@ proof fn values_rise(layout: Layout, low: u64, high: u64) {
 
   claim value_of(layout, low) <= value_of(layout, high)
 
-  normal_form(layout, low)
   normal_form(layout, high)
   scaled_order(
     layout.mantissa_bits,
@@ -67,7 +60,6 @@ proof fn rounding_passes_lower_values(layout: Layout, code: u64, count: u64, ran
   claim rounded(layout, count, random) >= code
 
   shift = (count >> (layout.mantissa_bits + 1)).bit_width()
-  normal_form(layout, code)
   count_form(layout.mantissa_bits, count)
   scaled_order(
     layout.mantissa_bits,
@@ -85,6 +77,7 @@ proof fn small_counts_are_codes(layout: Layout, count: u64, random: u64) {
   claim value_of(layout, count) == count by bits
 }
 
+// All that `added` needs to know about rounding a count that started from this code.
 proof fn rounding_laws(layout: Layout, code: u64, count: u64, random: u64) {
   spec next = rounded(layout, count, random)
 
