@@ -14,3 +14,10 @@
 5. The layout I get has the range and accuracy I asked for, within my bit width. I'm refused only if no layout has.
 6. Short of the maximum, estimates are right on average, after any additions, merges and halvings.
 7. The spread doesn't understate the error on average, and is 0 only for an exact count.
+
+## Other rules that a user would notice
+- Of equally narrow layouts, the most accurate is chosen. A relative error of 0 asks for plain integers, and a negative one or NaN is refused.
+- An estimate that equals the threshold has a spread of 1, since a larger count may have been rounded down to it.
+- A count that lands exactly on the maximum is full.
+- Once an array has been halved, or has had a halved one merged into it, none of its spreads is 0, even for a counter that's empty or was reset. Counters have no room to remember their own history.
+- An estimate's text rounds its spread up to a whole number.
