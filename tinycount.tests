@@ -66,13 +66,24 @@ test "a batch of increments is the same as adding each" {
   expect batched == single
 }
 
-// The last word has room for index 3, so only the check of the index can catch this.
-test "an index past the end is a mistake" {
-  index = each(-1, 3)
+type IndexedCall = add | increment_all | reset | get | is_full | estimate
+
+// The last word has room for index 3, so only the check of the index can catch that one.
+test "an index that's out of range is a mistake, in every call that takes one" {
+  index = each(-1, 3, Int.min_value(), Int.max_value())
+  call = each(IndexedCall.all)
   sim.allow_panics(1)
   expect tasks.isolated(() => {
     var counters = Counters(3, byte)
-    counters.add(index, 1, 0)
+    match call {
+      :add => counters.add(index, 1, 0)
+      :increment_all => counters.increment_all(List.filled(prefetch_distance, 0) + [index], () => 0)
+      :reset => counters.reset(index)
+      :get => _ = counters.get(index)
+      :is_full => _ = counters.is_full(index)
+      :estimate => _ = counters.estimate(index)
+    }
+
     counters
   }) fails tasks.StopReport { .. }
 }
@@ -114,13 +125,27 @@ test "merging matches the model, in every layout" {
   }
 }
 
-test "arrays that don't match are refused, and nothing changes" {
-  var counters = Counters(2, byte)
-  counters.add(0, 5, 0)
-  same_width = Layout { exponent_bits: 4, mantissa_bits: 4 }
-  expect counters.merge(Counters(3, byte), () => 0) fails :different_sizes
-  expect counters.merge(Counters(2, same_width), () => 0) fails :different_layouts
-  expect counters.values() == [5, 0]
+fn filled(size: Size, layout: Layout, count: u64) -> Counters {
+  var counters = Counters(size, layout)
+  for index in 0..size { counters.add(index, count, 0) }
+  counters
+}
+
+test "arrays that don't match are refused, and neither counts nor spreads change" {
+  (size, exponent_bits, mantissa_bits) =
+    each((1, 5, 3), (3, 5, 3), (0, 5, 3), (2, 4, 4), (2, 4, 3), (2, 6, 3), (2, 5, 2), (2, 5, 4))
+  var other = filled(size, Layout { exponent_bits, mantissa_bits }, 6)
+  other.halve(() => 0)
+
+  var counters = filled(2, byte, 5)
+  if size == 2 {
+    expect counters.merge(other, () => 0) fails :different_layouts
+  } else {
+    expect counters.merge(other, () => 0) fails :different_sizes
+  }
+
+  expect counters == filled(2, byte, 5)
+  expect counters.values() == [5, 5] and counters.estimate(0).spread == 0.0
 }
 
 test "both kinds of halving match the model, in every layout" {
