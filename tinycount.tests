@@ -190,3 +190,39 @@ test "a large count that's halved below the threshold isn't called exact, even a
   total.merge(counters, () => 0)
   expect total.estimate(0) == counters.estimate(0)
 }
+
+fn Counters.halve_either(edit self, is_lossy: Bool, random: fn() -> u64) {
+  if is_lossy { @halve_lossy(random) } else { @halve(random) }
+}
+
+// This layout never rounds a sum, so all of its spread comes from halving.
+const plain_byte = Layout { exponent_bits: 1, mantissa_bits: 7 }
+
+test "an odd count that's halved is off by a half, and its spread says so" {
+  var counters = filled(1, plain_byte, 5)
+  draw = each(0, u64.max_value())
+  counters.halve_either(is_lossy: each(false, true), () => draw)
+  expect (F64(counters.get(0)) - 2.5).abs() == 0.5
+  expect counters.estimate(0).spread == 0.5
+}
+
+test "merging a fresh array into a halved one leaves its spreads as they were" {
+  var counters = filled(1, each(byte, plain_byte), 5)
+  counters.halve(() => 0)
+  before = counters.estimate(0)
+  counters.merge(Counters(1, counters.layout), () => 0)
+  expect counters.estimate(0) == before and before.spread > 0.0
+}
+
+test "the variances of halved arrays add up when they're merged" {
+  var shard = filled(1, plain_byte, 1), total = Counters(1, plain_byte)
+  shard.halve(() => 0)
+
+  // The number of heads in 16 tosses has a standard deviation of 2.
+  for _ in 0..16 { total.merge(shard, () => 0) }
+  expect total.estimate(0).spread == 2.0
+
+  // Halving makes that 1, and adds a toss of its own.
+  total.halve_either(is_lossy: each(false, true), () => 0)
+  expect total.estimate(0).spread == 1.25.sqrt()
+}

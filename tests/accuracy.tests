@@ -102,3 +102,17 @@ test "a mix of additions, merges and halvings is unbiased, and within its spread
     expect 0.0 < summary.error <= summary.spread
   }
 }
+
+test "many halved shards are unbiased, and within their spread" {
+  var rng = random.new(11), total = sample(each(3, 7))
+  for _ in 0..16 {
+    var shard = Counters(sample_size, total.layout)
+    add_to_all(edit shard, 1, 1, edit rng)
+    for _ in 0..2 { shard.halve_lossy(() => rng.next()) }
+    total.merge(shard, () => rng.next())
+  }
+
+  summary = summarize(total, 4.0)
+  expect summary.is_unbiased()
+  expect 0.0 < summary.error <= summary.spread
+}
