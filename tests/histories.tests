@@ -1,0 +1,94 @@
+// Runs any sequence of calls on two arrays, beside the plain model and the true counts.
+import tinycount { Counters, Layout }
+import ../model
+
+const size = 11
+
+type Index = Int where 0 <= it < size
+
+type Step =
+  | add(Index, u8)
+  | add_many(Index, u64)
+  | increment_all(List<Index>)
+  | reset(Index)
+  | merge
+  | halve
+  | halve_lossy
+  | swap_arrays
+
+// An array, with the values that the model gives it, and the counts that were never rounded.
+type Tracked { counters: Counters, values: List<u64>, true_counts: List<F64> }
+
+fn Tracked.new(layout: Layout) -> Tracked {
+  Tracked {
+    counters: Counters(size, layout),
+    values: List.filled(size, u64(0)),
+    true_counts: List.filled(size, 0.0),
+  }
+}
+
+fn Tracked.note_added(edit self, index: Int, amount: u64, true_amount: F64, draw: u64) {
+  @values[index] = model.added(@counters.layout, @values[index], amount, draw)
+  @true_counts[index] += true_amount
+}
+
+fn Tracked.note_halved(edit self, keeps_full: Bool, goes_up: Bool) {
+  for edit count in @true_counts { count /= 2.0 }
+  maximum = model.maximum(@counters.layout)
+  for edit value in @values {
+    if not keeps_full or value < maximum { value = model.halved(value, goes_up) }
+  }
+}
+
+fn take_step(edit mine: Tracked, edit other: Tracked, step: Step, has_high_draw: Bool) {
+  draw = if has_high_draw { u64.max_value() } else { 0 }
+  match step {
+    :add(index, amount) => take_step(edit mine, edit other, :add_many(index, amount), has_high_draw)
+    :add_many(index, amount) => {
+      mine.counters.add(index, amount, draw)
+      mine.note_added(index, amount, F64(amount), draw)
+    }
+    :increment_all(indexes) => {
+      mine.counters.increment_all(indexes.map(index => Int(index)), () => draw)
+      for index in indexes { mine.note_added(index, 1, 1.0, draw) }
+    }
+    :reset(index) => {
+      mine.counters.reset(index)
+      mine.values[index] = 0
+      mine.true_counts[index] = 0.0
+    }
+    :merge => {
+      mine.counters.merge(other.counters, () => draw)
+      for i in 0..size {
+        mine.note_added(i, other.values[i], other.true_counts[i], draw)
+      }
+    }
+    :halve => {
+      mine.counters.halve(() => draw)
+      mine.note_halved(keeps_full: true, goes_up: has_high_draw)
+    }
+    :halve_lossy => {
+      mine.counters.halve_lossy(() => draw)
+      mine.note_halved(keeps_full: false, goes_up: has_high_draw)
+    }
+    :swap_arrays => swap(edit mine, edit other)
+  }
+}
+
+test "any history matches the model, and only a true count is called exact" (
+  steps: List<(Step, Bool)>,
+) {
+  (exponent_bits, mantissa_bits) = each((1, 0), (1, 6), (2, 1), (5, 3), (6, 7))
+  layout = Layout { exponent_bits, mantissa_bits }
+  maximum = model.maximum(layout)
+  var mine = Tracked(layout), other = Tracked(layout)
+  for (step, has_high_draw) in steps {
+    take_step(edit mine, edit other, step, has_high_draw)
+    for index, value in mine.values {
+      estimate = mine.counters.estimate(index)
+      expect estimate.value == value and estimate.is_full == (value == maximum)
+      expect estimate.spread.is_finite() == (value < maximum)
+      expect estimate.spread > 0.0 or F64(value) == mine.true_counts[index]
+    }
+  }
+}
