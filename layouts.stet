@@ -112,6 +112,42 @@ pub fn Layout.relative_error(self) -> F64 {
   (1.0 / F64(2 << @mantissa_bits)).sqrt()
 }
 
+// The values on either side of a count are 2 to the power of the result apart, since a value has
+// one more significant bit than the mantissa stores.
+pub spec fn Layout.dropped_bits(self, count: u64) -> Int {
+  max(count.bit_width() - (@mantissa_bits + 1), 0)
+}
+
+// The nearest values that a counter can show, below and above a count. They're the same if it can
+// show the count itself, or if that's past its maximum.
+pub spec fn Layout.value_below(self, count: Int) -> Int {
+  require count >= 0
+
+  if count >= @maximum() { return @maximum() }
+  (count >> @dropped_bits(u64(count))) << @dropped_bits(u64(count))
+}
+
+pub spec fn Layout.value_above(self, count: Int) -> Int {
+  require count >= 0
+
+  below = @value_below(count)
+  if count >= @maximum() or count == below {
+    below
+  } else {
+    below + (1 << @dropped_bits(u64(count)))
+  }
+}
+
+// What a count should be rounded to. Of the `above - below` remainders that a random number may
+// have, `count - below` send it up, so the mean is the count.
+pub spec fn Layout.fair_rounding(self, count: Int, random: u64) -> Int {
+  require count >= 0
+
+  below = @value_below(count)
+  above = @value_above(count)
+  if above > below and random % (above - below) < count - below { above } else { below }
+}
+
 // The largest code. That's all ones, unless its value wouldn't fit in a u64.
 pub fn full_code(layout: Layout) -> u64 {
   exponents = min(u64(1) << layout.exponent_bits, u64(65 - layout.mantissa_bits))
@@ -147,9 +183,25 @@ pub fn added(layout: Layout, code: u64, amount: u64, random: u64) -> u64 {
 
   claim if sum <= layout.exact_up_to() { value_of(layout, result) == sum }
   claim if sum >= layout.maximum() { result == full_code(layout) }
+  claim value_of(layout, result) == layout.fair_rounding(sum, random)
 
   // A sum that's too large for a u64 is past every layout's maximum, so it fills the counter.
   count = value_of(layout, code).saturating_add(amount)
   proof rounding_laws(layout, code, count, random)
+  proof rounding_is_fair(layout, count, random)
   rounded(layout, count, random)
+}
+
+// Whichever way a count is rounded, it moves by no more than one part in 2^mantissa_bits, unless
+// it's cut off at the maximum. Only an exact count is ever shown as less than the threshold.
+pub proof fn rounding_stays_close(layout: Layout, count: Int) {
+  spec below = layout.value_below(count)
+  spec above = layout.value_above(count)
+
+  require count >= 0
+
+  claim below <= min(count, layout.maximum()) <= above
+  claim (above - below) << layout.mantissa_bits <= count
+  claim below >= min(count, layout.exact_up_to())
+  claim if count <= layout.exact_up_to() { above == count }
 }

@@ -121,6 +121,8 @@ pub fn Counters.add(edit self, index: Int, amount: u64, random: u64) {
     @is_full(index) and @get(index) == @layout.maximum()
   }
 
+  claim @get(index) == @layout.fair_rounding(before + amount, random)
+
   claim @size == old @size and @layout == old @layout
   claim every other in 0..@size { other == index or @get(other) == (old self).get(other) }
 

@@ -98,3 +98,55 @@ proof fn rounding_laws(layout: Layout, code: u64, count: u64, random: u64) {
     rounding_passes_lower_values(layout, full_code(layout), count, random)
   }
 }
+
+proof fn value_of_normal(layout: Layout, digits: u64, shift: Int) {
+  spec code = (shift << layout.mantissa_bits) + digits
+
+  require is_normal(layout.mantissa_bits, digits, shift)
+
+  claim value_of(layout, u64(code)) == digits << shift by bits
+  claim if code < full_code(layout) {
+    value_of(layout, u64(code + 1)) == (digits + 1) << shift
+  } by bits
+}
+
+proof fn rounding_is_fair(layout: Layout, count: u64, random: u64) {
+  claim value_of(layout, rounded(layout, count, random)) == layout.fair_rounding(count, random)
+
+  if count >= layout.maximum() {
+    rounding_passes_lower_values(layout, full_code(layout), count, random)
+    return
+  }
+
+  shift = (count >> (layout.mantissa_bits + 1)).bit_width()
+  prove shift == layout.dropped_bits(count) by bits
+  count_form(layout.mantissa_bits, count)
+  value_of_normal(layout, count >> shift, shift)
+  below = (shift << layout.mantissa_bits) + (count >> shift)
+  full = full_code(layout)
+  normal_form(layout, full)
+  scaled_order(
+    layout.mantissa_bits,
+    significand(layout, full),
+    gap_bits(layout, full),
+    count >> shift,
+    shift,
+  )
+  prove below < full
+  low_bits(count, shift)
+  low_bits(random, shift)
+  prove layout.value_below(count) == (count >> shift) << shift
+  if random % (1 << shift) < count % (1 << shift) {
+    prove rounded(layout, count, random) == below + 1
+    prove layout.value_above(count) == layout.value_below(count) + (1 << shift)
+  } else {
+    prove rounded(layout, count, random) == below
+  }
+}
+
+proof fn low_bits(number: u64, shift: Int) {
+  require 0 <= shift < 64
+
+  claim number & ((u64(1) << shift) - 1) == number % (1 << shift)
+  claim number - ((number >> shift) << shift) == number % (1 << shift)
+}
