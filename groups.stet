@@ -2,16 +2,35 @@
 // each one's place in it is a lane.
 import ./fields { low_mask }
 import ./layouts { Layout, added, full_code, value_of }
+import ./proofs/lane_laws
+
+part proofs/groups
 
 // What's worked out once for a pass over all the groups.
 pub type Lanes {
-  layout: Layout,
+  pub readonly layout: Layout,
 
   // The lowest bit of every lane. Multiplying a code by this copies it to each of them.
   ones: u64,
 }
+  claim is_group(@layout, @ones)
+  claim every i in 0..lane_count(@layout) { lane(@layout, @ones, i) == 1 }
+
+pub spec fn lane_count(layout: Layout) -> Int { 64 / layout.width() }
+
+pub spec fn lane(layout: Layout, group: u64, index: Int) -> u64 {
+  lane_laws.lane(group, layout.width(), index)
+}
+
+// Whether a number has no bits outside the lanes.
+pub spec fn is_group(layout: Layout, number: Int) -> Bool {
+  lane_laws.fits(number, layout.width(), lane_count(layout))
+}
 
 pub fn Lanes.new(layout: Layout) -> Lanes {
+  claim result.layout == layout
+
+  proof lowest_bits_are_ones(layout)
   Lanes { layout, ones: low_mask(group_width(layout)) / low_mask(layout.width()) }
 }
 
@@ -35,25 +54,76 @@ pub inline fn Lanes.merged(self, mine: u64, theirs: u64, random: fn() -> u64) ->
 
 // Halves the value in every lane. Each lane has a bit of `random` to itself.
 pub inline fn Lanes.halved(self, group: u64, random: u64) -> u64 {
+  proved require is_group(@layout, group)
+
+  claim is_group(@layout, result)
+  claim every i in 0..lane_count(@layout) {
+    lane(@layout, result, i)
+      == layouts.halved(@layout, lane(@layout, group, i), lane(@layout, random, i))
+  }
+
   // From exponent 2 up, lowering the exponent by one halves the value exactly.
+  proof high_bits_laws(self, group)
   is_large = @nonzero(group & ~(@ones * low_mask(@layout.mantissa_bits + 1)))
-  large = group & @whole_lanes(is_large)
+  large_lanes = @whole_lanes(is_large)
+  large = group & large_lanes
+  proof large_halves_laws(@layout, group, is_large, large_lanes)
   large_halves = large - (is_large << @layout.mantissa_bits)
 
   // Below that, a code is its own value, and an odd one is rounded by the toss of a coin.
   small = group - large
+  proof small_halves_laws(self, small, random)
   small_halves = ((small & ~@ones) >> 1) + (small & @ones & random)
+  proof bitwise(@layout, large_halves, small_halves)
   large_halves | small_halves
 }
 
+// The same, but a full counter stays as it is.
+pub inline fn Lanes.halved_unless_full(self, group: u64, random: u64) -> u64 {
+  proved require is_group(@layout, group)
+
+  claim is_group(@layout, result)
+  claim every i in 0..lane_count(@layout) {
+    code = lane(@layout, group, i)
+    lane(@layout, result, i)
+      == if code == full_code(@layout) {
+        code
+      } else {
+        layouts.halved(@layout, code, lane(@layout, random, i))
+      }
+  }
+
+  full = @full(group)
+  proof selecting(@layout, group, full)
+  halves = @halved(group & ~full, random)
+  proof bitwise(@layout, group & full, halves)
+  (group & full) | halves
+}
+
 // All the bits of the lanes that hold a full counter.
-pub inline fn Lanes.full(self, group: u64) -> u64 {
-  @whole_lanes(@ones & ~@nonzero(group ^ (@ones * full_code(@layout))))
+inline fn Lanes.full(self, group: u64) -> u64 {
+  proved require is_group(@layout, group)
+
+  claim every i in 0..lane_count(@layout) {
+    lane(@layout, result, i)
+      == if lane(@layout, group, i) == full_code(@layout) { low_mask(@layout.width()) } else { 0 }
+  }
+
+  proof comparing(self, group, full_code(@layout))
+  has_room = @nonzero(group ^ (@ones * full_code(@layout)))
+  proof bitwise(@layout, @ones, has_room)
+  @whole_lanes(@ones & ~has_room)
 }
 
 // The lowest bit of each lane that isn't 0. Adding ones to all but a lane's top bit carries into
 // that bit if any of the others was set, and never into the next lane.
 inline fn Lanes.nonzero(self, group: u64) -> u64 {
+  claim is_group(@layout, result)
+  claim every i in 0..lane_count(@layout) {
+    lane(@layout, result, i) == if lane(@layout, group, i) == 0 { 0 } else { 1 }
+  }
+
+  proof nonzero_laws(self, group)
   top = @layout.width() - 1
   below_top = (@ones << top) - @ones
   ((((group & below_top) + below_top) | group) >> top) & @ones
@@ -61,5 +131,14 @@ inline fn Lanes.nonzero(self, group: u64) -> u64 {
 
 // Copies each lane's lowest bit to all of its bits.
 inline fn Lanes.whole_lanes(self, lowest_bits: u64) -> u64 {
+  proved require is_group(@layout, lowest_bits)
+  proved require every i in 0..lane_count(@layout) { lane(@layout, lowest_bits, i) <= 1 }
+
+  claim every i in 0..lane_count(@layout) {
+    lane(@layout, result, i)
+      == if lane(@layout, lowest_bits, i) == 0 { 0 } else { low_mask(@layout.width()) }
+  }
+
+  proof scaling(@layout, lowest_bits, low_mask(@layout.width()))
   lowest_bits * low_mask(@layout.width())
 }

@@ -205,3 +205,20 @@ pub proof fn rounding_stays_close(layout: Layout, count: Int) {
   claim below >= min(count, layout.exact_up_to())
   claim if count <= layout.exact_up_to() { above == count }
 }
+
+// The code for half of a code's value. The lowest bit of `random` rounds an odd one.
+pub spec fn halved(layout: Layout, code: u64, random: u64) -> u64 {
+  if code < 2 << layout.mantissa_bits {
+    u64((code >> 1) + (code & 1 & random))
+  } else {
+    u64(code - (1 << layout.mantissa_bits))
+  }
+}
+
+pub proof fn halving_halves_the_value(layout: Layout, code: u64, random: u64) {
+  require code <= full_code(layout)
+
+  claim halved(layout, code, random) <= code
+  claim value_of(layout, halved(layout, code, random))
+    == (value_of(layout, code) + random % 2) / 2 by bits
+}

@@ -174,11 +174,7 @@ pub fn Counters.merge(edit self, other: Counters, random: fn() -> u64) fails Mis
 // full counter stays full, since half of its true count may still be past the maximum.
 pub fn Counters.halve(edit self, random: fn() -> u64) {
   lanes = Lanes(@layout)
-  @rewrite_groups((group, _, _) => {
-    full = lanes.full(group)
-    (group & full) | lanes.halved(group & ~full, random())
-  })
-
+  @rewrite_groups((group, _, _) => lanes.halved_unless_full(group, random()))
   @record_halving()
 }
 

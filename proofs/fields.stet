@@ -4,7 +4,7 @@ spec fn is_set(words: [u64], position: Int) -> Bool {
   0 <= position < 64 * words.size and has_bit(words[position / 64], position % 64)
 }
 
-proof fn equal_by_bits(a: u64, b: u64) {
+pub proof fn equal_by_bits(a: u64, b: u64) {
   require every k in 0..64 { has_bit(a, k) == has_bit(b, k) }
 
   claim a == b by bits

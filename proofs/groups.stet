@@ -1,0 +1,281 @@
+part of groups
+
+proof fn ones_at(width: layouts.Width, index: Int) {
+  spec ones = low_mask(64 - 64 % width) / low_mask(width)
+
+  require 0 <= index < 64 / width
+
+  claim lane_laws.lane(ones, width, index) == 1 by {
+    unfold lane_laws.lane(ones, width, index)
+    cases width
+  }
+}
+
+proof fn lowest_bits_are_ones(layout: Layout) {
+  spec ones = low_mask(group_width(layout)) / low_mask(layout.width())
+
+  claim is_group(layout, ones)
+  claim every i in 0..lane_count(layout) { lane(layout, ones, i) == 1 } by {
+    ones_at(layout.width(), i)
+  }
+}
+
+proof fn bitwise(layout: Layout, a: u64, b: u64) {
+  claim if is_group(layout, a) or is_group(layout, b) { is_group(layout, a & b) }
+  claim if is_group(layout, a) { is_group(layout, a & ~b) }
+  claim if is_group(layout, a) and is_group(layout, b) {
+    is_group(layout, a | b) and is_group(layout, a ^ b)
+  }
+
+  claim every i in 0..lane_count(layout) {
+    x = lane(layout, a, i)
+    y = lane(layout, b, i)
+    lane(layout, a & b, i) == x & y
+      and lane(layout, a & ~b, i) == x & ~y
+      and lane(layout, a | b, i) == x | y
+      and lane(layout, a ^ b, i) == x ^ y
+  } by {
+    lane_laws.bitwise(a, b, layout.width(), i)
+  }
+}
+
+proof fn adding(layout: Layout, a: u64, b: u64) {
+  require is_group(layout, a), is_group(layout, b)
+  require every i in 0..lane_count(layout) {
+    lane(layout, a, i) + lane(layout, b, i) < 1 << layout.width()
+  }
+
+  claim is_group(layout, a + b)
+  claim every i in 0..lane_count(layout) {
+    lane(layout, u64(a + b), i) == lane(layout, a, i) + lane(layout, b, i)
+  }
+
+  lane_laws.no_carry(a, b, 1, layout.width(), lane_count(layout))
+}
+
+proof fn subtracting(layout: Layout, a: u64, b: u64) {
+  require is_group(layout, a), is_group(layout, b)
+  require every i in 0..lane_count(layout) { lane(layout, a, i) >= lane(layout, b, i) }
+
+  claim is_group(layout, a - b)
+  claim every i in 0..lane_count(layout) {
+    lane(layout, u64(a - b), i) == lane(layout, a, i) - lane(layout, b, i)
+  }
+
+  lane_laws.no_carry(a, b, -1, layout.width(), lane_count(layout))
+}
+
+proof fn empty_lanes(layout: Layout) {
+  claim is_group(layout, 0)
+  claim every i in 0..lane_count(layout) { lane(layout, 0, i) == 0 } by {
+    lane_laws.unused_lane(0, layout.width(), 0, i)
+  }
+}
+
+// Multiplying puts a code in each lane whose flag is 1.
+proof fn scaling(layout: Layout, flags: u64, code: u64) {
+  require is_group(layout, flags), code < 1 << layout.width()
+  require every i in 0..lane_count(layout) { lane(layout, flags, i) <= 1 }
+
+  claim is_group(layout, flags * code)
+  claim every i in 0..lane_count(layout) {
+    lane(layout, u64(flags * code), i) == if lane(layout, flags, i) == 0 { 0 } else { code }
+  }
+
+  empty_lanes(layout)
+  lane_laws.no_carry(0, flags, code, layout.width(), lane_count(layout))
+}
+
+proof fn copying(lanes: Lanes, code: u64) {
+  spec layout = lanes.layout
+
+  require code < 1 << layout.width()
+
+  claim is_group(layout, lanes.ones * code)
+  claim every i in 0..lane_count(layout) { lane(layout, u64(lanes.ones * code), i) == code }
+
+  scaling(layout, lanes.ones, code)
+}
+
+// This is how the code makes a mask of the lowest few bits of every lane.
+proof fn low_masks(lanes: Lanes, bits: Int) {
+  spec layout = lanes.layout
+  spec masks = (lanes.ones << bits) - lanes.ones
+
+  require 0 <= bits < layout.width()
+
+  claim is_group(layout, lanes.ones << bits) and is_group(layout, masks)
+  claim every i in 0..lane_count(layout) { lane(layout, u64(masks), i) == (1 << bits) - 1 }
+
+  copying(lanes, u64(1 << bits))
+  subtracting(layout, u64(lanes.ones << bits), lanes.ones)
+}
+
+proof fn masking(code: u64, bits: fields.FieldWidth) {
+  claim (code & ~low_mask(bits) == 0) == (code < 1 << bits) by bits
+  claim if code < 1 << bits { code & low_mask(bits) == code } by bits
+}
+
+// A mask of whole lanes splits a group in two.
+proof fn selecting(layout: Layout, group: u64, mask: u64) {
+  require is_group(layout, group)
+  require every i in 0..lane_count(layout) {
+    lane(layout, mask, i) == 0 or lane(layout, mask, i) == low_mask(layout.width())
+  }
+
+  claim is_group(layout, group & mask) and is_group(layout, group & ~mask)
+  claim every i in 0..lane_count(layout) {
+    code = lane(layout, group, i)
+    kept = if lane(layout, mask, i) == 0 { 0 } else { code }
+    lane(layout, group & mask, i) == kept and lane(layout, group & ~mask, i) == code - kept
+  } by {
+    masking(lane(layout, group, i), layout.width())
+  }
+
+  bitwise(layout, group, mask)
+}
+
+proof fn carry_reaches_top(code: u64, top: Int) {
+  spec below_top = u64((1 << top) - 1)
+
+  require 0 <= top < 32, code < 2 << top
+
+  claim ((u64((code & below_top) + below_top) | code) >> top) & 1
+    == if code == 0 { 0 } else { 1 } by bits
+}
+
+proof fn top_bits(lanes: Lanes, group: u64) {
+  spec layout = lanes.layout
+  spec top = layout.width() - 1
+  spec flags = (group >> top) & lanes.ones
+
+  claim is_group(layout, flags)
+  claim every i in 0..lane_count(layout) {
+    lane(layout, flags, i) == (lane(layout, group, i) >> top) & 1
+  } by {
+    lane_laws.top_bit(group, layout.width(), i)
+  }
+
+  bitwise(layout, group >> top, lanes.ones)
+}
+
+proof fn nonzero_laws(lanes: Lanes, group: u64) {
+  spec layout = lanes.layout
+  spec top = layout.width() - 1
+  spec below_top = u64((lanes.ones << top) - lanes.ones)
+  spec carried = (group & below_top) + below_top
+  spec flags = ((u64(carried) | group) >> top) & lanes.ones
+
+  claim is_group(layout, lanes.ones << top)
+    and is_group(layout, carried)
+    and is_group(layout, flags)
+  claim every i in 0..lane_count(layout) {
+    lane(layout, flags, i) == if lane(layout, group, i) == 0 { 0 } else { 1 }
+  }
+
+  low_masks(lanes, top)
+  bitwise(layout, group, below_top)
+  adding(layout, group & below_top, below_top)
+  bitwise(layout, u64(carried), group)
+  top_bits(lanes, u64(carried) | group)
+  prove every i in 0..lane_count(layout) {
+    lane(layout, flags, i) == if lane(layout, group, i) == 0 { 0 } else { 1 }
+  } by {
+    carry_reaches_top(lane(layout, group, i), top)
+  }
+}
+
+proof fn xor_compares(a: u64, b: u64) { claim (a ^ b == 0) == (a == b) by bits }
+
+proof fn comparing(lanes: Lanes, group: u64, code: u64) {
+  spec layout = lanes.layout
+  spec copies = lanes.ones * code
+
+  require code < 1 << layout.width()
+
+  claim is_group(layout, copies)
+  claim every i in 0..lane_count(layout) {
+    (lane(layout, group ^ u64(copies), i) == 0) == (lane(layout, group, i) == code)
+  } by {
+    xor_compares(lane(layout, group, i), code)
+  }
+
+  copying(lanes, code)
+  bitwise(layout, group, u64(copies))
+}
+
+proof fn high_bits_laws(lanes: Lanes, group: u64) {
+  spec layout = lanes.layout
+  spec masks = lanes.ones * low_mask(layout.mantissa_bits + 1)
+
+  claim is_group(layout, masks)
+  claim every i in 0..lane_count(layout) {
+    (lane(layout, group & ~u64(masks), i) == 0)
+      == (lane(layout, group, i) < 2 << layout.mantissa_bits)
+  } by {
+    masking(lane(layout, group, i), layout.mantissa_bits + 1)
+  }
+
+  copying(lanes, low_mask(layout.mantissa_bits + 1))
+  bitwise(layout, group, u64(masks))
+}
+
+proof fn large_halves_laws(layout: Layout, group: u64, is_large: u64, large_lanes: u64) {
+  spec large = group & large_lanes
+  spec steps = is_large << layout.mantissa_bits
+
+  require is_group(layout, group), is_group(layout, is_large)
+  require every i in 0..lane_count(layout) {
+    lane(layout, is_large, i)
+      == if lane(layout, group, i) < 2 << layout.mantissa_bits { 0 } else { 1 }
+  }
+
+  require every i in 0..lane_count(layout) {
+    lane(layout, large_lanes, i)
+      == if lane(layout, is_large, i) == 0 { 0 } else { low_mask(layout.width()) }
+  }
+
+  claim is_group(layout, steps)
+    and is_group(layout, large - steps)
+    and is_group(layout, group - large)
+  claim every i in 0..lane_count(layout) {
+    code = lane(layout, group, i)
+    lane(layout, u64(large - steps), i)
+      == if code < 2 << layout.mantissa_bits { 0 } else { code - (1 << layout.mantissa_bits) }
+  }
+
+  claim every i in 0..lane_count(layout) {
+    code = lane(layout, group, i)
+    lane(layout, u64(group - large), i) == if code < 2 << layout.mantissa_bits { code } else { 0 }
+  }
+
+  selecting(layout, group, large_lanes)
+  scaling(layout, is_large, u64(1 << layout.mantissa_bits))
+  subtracting(layout, large, u64(steps))
+  subtracting(layout, group, large)
+}
+
+proof fn small_halves_laws(lanes: Lanes, small: u64, random: u64) {
+  spec layout = lanes.layout
+  spec evens = small & ~lanes.ones
+  spec halves = (evens >> 1) + (small & lanes.ones & random)
+
+  require is_group(layout, small)
+
+  claim is_group(layout, halves)
+  claim every i in 0..lane_count(layout) {
+    code = lane(layout, small, i)
+    lane(layout, u64(halves), i) == (code >> 1) + (code & 1 & lane(layout, random, i))
+  }
+
+  bitwise(layout, small, lanes.ones)
+  bitwise(layout, small & lanes.ones, random)
+  lane_laws.unused_lane(evens, layout.width(), lane_count(layout), lane_count(layout))
+  prove every i in 0..lane_count(layout) {
+    lane(layout, evens >> 1, i) == lane(layout, small, i) >> 1
+  } by {
+    lane_laws.halving(evens, layout.width(), i)
+  }
+
+  adding(layout, evens >> 1, small & lanes.ones & random)
+}

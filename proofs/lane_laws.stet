@@ -1,0 +1,161 @@
+// What an operation on a whole u64 does to each of its lanes. Only proofs use this module.
+import ../fields { FieldWidth, low_mask }
+
+// The field at this index, in a word that's divided into fields of one width.
+pub spec fn lane(word: u64, width: FieldWidth, index: Int) -> u64 {
+  opaque
+
+  claim result < 1 << width
+
+  if 0 <= index and index * width < 64 { (word >> (index * width)) & low_mask(width) } else { 0 }
+}
+
+// Whether a number has no bits outside its first `count` lanes.
+pub spec fn fits(number: Int, width: FieldWidth, count: Int) -> Bool {
+  0 <= count and count * width <= 64 and 0 <= number < 1 << (count * width)
+}
+
+pub proof fn lane_bits(word: u64, width: FieldWidth, index: Int) {
+  require 0 <= index
+
+  claim every k in 0..64 {
+    has_bit(lane(word, width, index), k) == (k < width and has_bit(word, index * width + k))
+  }
+
+  unfold lane(word, width, index)
+}
+
+proof fn first_lane(word: u64, width: FieldWidth) {
+  require width < 64
+
+  claim word == lane(word, width, 0) + (Int(word >> width) << width)
+
+  unfold lane(word, width, 0)
+}
+
+proof fn later_lanes(word: u64, width: FieldWidth, index: Int) {
+  require width < 64, index > 0
+
+  claim lane(word, width, index) == lane(word >> width, width, index - 1)
+
+  lane_bits(word, width, index)
+  lane_bits(word >> width, width, index - 1)
+  fields.equal_by_bits(lane(word, width, index), lane(word >> width, width, index - 1))
+}
+
+proof fn rest_fits(number: Int, low: Int, rest: Int, width: FieldWidth, count: Int) {
+  require count > 0, count * width <= 64, 0 <= low < 1 << width, number == low + (rest << width)
+
+  claim fits(number, width, count) == fits(rest, width, count - 1)
+  claim number >> width == rest
+
+  shift_of_sum((count - 1) * width, width)
+}
+
+// If no lane overflows or goes below 0, nothing is carried into its neighbor. This covers adding,
+// subtracting, multiplying and shifting left.
+pub proof fn no_carry(a: u64, b: u64, factor: Int, width: FieldWidth, count: Int) {
+  spec total = a + factor * b
+
+  require width < 64, fits(a, width, count), fits(b, width, count)
+  require every i in 0..count {
+    0 <= lane(a, width, i) + factor * lane(b, width, i) < 1 << width
+  }
+
+  decreases count
+
+  claim fits(total, width, count)
+  claim every i in 0..count {
+    lane(u64(total), width, i) == lane(a, width, i) + factor * lane(b, width, i)
+  }
+
+  if count == 0 { return }
+  first_lane(a, width)
+  first_lane(b, width)
+  rest_fits(a, lane(a, width, 0), a >> width, width, count)
+  rest_fits(b, lane(b, width, 0), b >> width, width, count)
+  prove every i in 0..count - 1 {
+    0 <= lane(a >> width, width, i) + factor * lane(b >> width, width, i) < 1 << width
+  } by {
+    later_lanes(a, width, i + 1)
+    later_lanes(b, width, i + 1)
+  }
+
+  no_carry(a >> width, b >> width, factor, width, count - 1)
+  low = lane(a, width, 0) + factor * lane(b, width, 0)
+  rest = (a >> width) + factor * (b >> width)
+  rest_fits(total, low, rest, width, count)
+  first_lane(u64(total), width)
+  prove lane(u64(total), width, 0) == low
+  prove every i in 1..count {
+    lane(u64(total), width, i) == lane(a, width, i) + factor * lane(b, width, i)
+  } by {
+    later_lanes(a, width, i)
+    later_lanes(b, width, i)
+    later_lanes(u64(total), width, i)
+  }
+}
+
+pub proof fn bitwise(a: u64, b: u64, width: FieldWidth, index: Int) {
+  spec x = lane(a, width, index)
+  spec y = lane(b, width, index)
+
+  claim lane(a & b, width, index) == x & y by bits
+  claim lane(a & ~b, width, index) == x & ~y by bits
+  claim lane(a | b, width, index) == x | y by bits
+  claim lane(a ^ b, width, index) == x ^ y by bits
+}
+
+// Shifting a word right shifts a lane right, if the bits that come from the next lane are 0.
+pub proof fn halving(word: u64, width: FieldWidth, index: Int) {
+  require 0 <= index, lane(word, width, index + 1) & 1 == 0
+
+  claim lane(word >> 1, width, index) == lane(word, width, index) >> 1
+
+  lane_bits(word, width, index)
+  lane_bits(word, width, index + 1)
+  lane_bits(word >> 1, width, index)
+  prove not has_bit(lane(word, width, index + 1), 0)
+  fields.equal_by_bits(lane(word >> 1, width, index), lane(word, width, index) >> 1)
+}
+
+pub proof fn top_bit(word: u64, width: FieldWidth, index: Int) {
+  require 0 <= index
+
+  claim lane(word >> (width - 1), width, index) & 1 == (lane(word, width, index) >> (width - 1)) & 1
+
+  lane_bits(word, width, index)
+  lane_bits(word >> (width - 1), width, index)
+  prove has_bit(lane(word >> (width - 1), width, index), 0)
+    == has_bit(lane(word, width, index), width - 1)
+}
+
+pub proof fn unused_lane(word: u64, width: FieldWidth, count: Int, index: Int) {
+  require fits(word, width, count), index >= count
+
+  claim lane(word, width, index) == 0
+
+  unfold lane(word, width, index)
+  prove index * width >= count * width
+}
+
+pub proof fn fits_fewer(word: u64, width: FieldWidth, fewer: Int, count: Int) {
+  require fits(word, width, count), 0 <= fewer <= count
+  require every i in fewer..count { lane(word, width, i) == 0 }
+  decreases count
+
+  claim fits(word, width, fewer)
+
+  if fewer == count { return }
+  prove lane(word, width, count - 1) == 0
+  unfold lane(word, width, count - 1)
+  empty_top(word, (count - 1) * width, width)
+  fits_fewer(word, width, fewer, count - 1)
+}
+
+proof fn empty_top(word: u64, start: Int, width: FieldWidth) {
+  require 0 <= start, start + width <= 64, word < 1 << (start + width)
+  require (word >> start) & low_mask(width) == 0
+
+  claim word < 1 << start
+}
