@@ -7,6 +7,10 @@ pub type FieldWidth = Int where 1 <= it <= 64
 
 pub fn low_mask(width: FieldWidth) -> u64 { u64.max_value() >> (64 - width) }
 
+pub spec fn is_set(words: [u64], position: Int) -> Bool {
+  0 <= position < 64 * words.size and has_bit(words[position / 64], position % 64)
+}
+
 // Returns the field that begins at bit `start`.
 pub inline fn load(words: [u64], start: Int, width: FieldWidth) -> u64 {
   require start >= 0
@@ -23,12 +27,8 @@ pub inline fn store(edit words: [u64], start: Int, width: FieldWidth, field: u64
   require start >= 0, field <= low_mask(width)
 
   claim load(words, start, width) == field
-  claim every other: Size {
-    if other + width <= 64 * words.size and (other + width <= start or other >= start + width) {
-      load(words, other, width) == load(old words, other, width)
-    }
-  } by {
-    same_field(words, old words, other, width)
+  claim every position in 0..64 * words.size {
+    start <= position < start + width or is_set(words, position) == is_set(old words, position)
   }
 
   at = start / 64

@@ -16,7 +16,7 @@ pub type Lanes {
   claim is_group(@layout, @ones)
   claim every i in 0..lane_count(@layout) { lane(@layout, @ones, i) == 1 }
 
-pub spec fn lane_count(layout: Layout) -> Int { 64 / layout.width() }
+pub fn lane_count(layout: Layout) -> Int { 64 / layout.width() }
 
 pub spec fn lane(layout: Layout, group: u64, index: Int) -> u64 {
   lane_laws.lane(group, layout.width(), index)
@@ -25,6 +25,19 @@ pub spec fn lane(layout: Layout, group: u64, index: Int) -> u64 {
 // Whether a number has no bits outside the lanes.
 pub spec fn is_group(layout: Layout, number: Int) -> Bool {
   lane_laws.fits(number, layout.width(), lane_count(layout))
+}
+
+// With six exponent bits, a lane has room for more codes than there are values.
+pub spec fn has_valid_codes(layout: Layout, group: u64) -> Bool {
+  is_group(layout, group)
+    and every i in 0..lane_count(layout) { lane(layout, group, i) <= full_code(layout) }
+}
+
+// Whether each of a group's first `count` lanes has the sum of the same lanes of two others.
+pub spec fn has_sums(layout: Layout, sums: u64, mine: u64, theirs: u64, count: Int) -> Bool {
+  every i in 0..count {
+    layouts.is_sum(layout, lane(layout, sums, i), lane(layout, mine, i), lane(layout, theirs, i))
+  }
 }
 
 pub fn Lanes.new(layout: Layout) -> Lanes {
@@ -38,15 +51,30 @@ pub fn group_width(layout: Layout) -> fields.FieldWidth { 64 - 64 % layout.width
 
 // Adds two groups, lane by lane.
 pub inline fn Lanes.merged(self, mine: u64, theirs: u64, random: fn() -> u64) -> u64 {
+  proved require has_valid_codes(@layout, mine) and has_valid_codes(@layout, theirs)
+
+  claim is_group(@layout, result)
+  claim has_sums(@layout, result, mine, theirs, lane_count(@layout))
+
   // Most tallies are empty or small, and then their codes add up with no rounding and no carry.
+  proof low_masks(self, @layout.mantissa_bits)
   mantissas = (@ones << @layout.mantissa_bits) - @ones
-  if mine == 0 or theirs == 0 or (mine | theirs) & ~mantissas == 0 { return mine + theirs }
+  if mine == 0 or theirs == 0 or (mine | theirs) & ~mantissas == 0 {
+    proof shortcut_laws(@layout, mine, theirs, mantissas)
+    return mine + theirs
+  }
 
   mask = low_mask(@layout.width())
   var sums = u64(0)
-  for shift in 0..group_width(@layout) by @layout.width() {
+  for index in 0..lane_count(@layout) {
+    invariant lane_laws.fits(sums, @layout.width(), index)
+    invariant has_sums(@layout, sums, mine, theirs, index)
+
+    shift = index * @layout.width()
+    draw = random()
+    proof next_sum_laws(@layout, sums, mine, theirs, index, draw)
     amount = value_of(@layout, (theirs >> shift) & mask)
-    sums |= added(@layout, (mine >> shift) & mask, amount, random()) << shift
+    sums |= added(@layout, (mine >> shift) & mask, amount, draw) << shift
   }
 
   sums

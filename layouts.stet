@@ -138,6 +138,10 @@ pub spec fn Layout.value_above(self, count: Int) -> Int {
   }
 }
 
+pub spec fn Layout.may_round(self, count: Int, to: u64) -> Bool {
+  count >= 0 and (to == @value_below(count) or to == @value_above(count))
+}
+
 // What a count should be rounded to. Of the `above - below` remainders that a random number may
 // have, `count - below` send it up, so the mean is the count.
 pub spec fn Layout.fair_rounding(self, count: Int, random: u64) -> Int {
@@ -204,6 +208,18 @@ pub proof fn rounding_stays_close(layout: Layout, count: Int) {
   claim (above - below) << layout.mantissa_bits <= count
   claim below >= min(count, layout.exact_up_to())
   claim if count <= layout.exact_up_to() { above == count }
+}
+
+// Whether merging two counters may give this code.
+pub spec fn is_sum(layout: Layout, code: u64, mine: u64, theirs: u64) -> Bool {
+  opaque
+
+  max(mine, theirs) <= code <= full_code(layout)
+    and layout.may_round(
+      value_of(layout, mine) + value_of(layout, theirs),
+      to: value_of(layout, code),
+    )
+    and value_of(layout, code) >= max(value_of(layout, mine), value_of(layout, theirs))
 }
 
 // The code for half of a code's value. The lowest bit of `random` rounds an odd one.

@@ -11,9 +11,12 @@
 pub module
 
 import ./fields
-import ./groups { Lanes, group_width }
+import ./groups { Lanes, lane, lane_count }
 import ./layouts { full_code, value_of }
+import ./proofs/lane_laws
 import ./spread
+
+part proofs/tinycount
 
 pub type Layout = layouts.Layout
 pub type Refusal = layouts.Refusal
@@ -62,6 +65,14 @@ pub type Counters {
   halving_variance: F64 = 0.0,
 }
   claim @words.size == (@size * @layout.width()).ceil_div(64)
+  claim every index in 0..@size { code_in(@words, @layout, index) <= full_code(@layout) }
+
+spec fn code_in(words: [u64], layout: Layout, index: Int) -> u64 {
+  opaque
+
+  if index < 0 or (index + 1) * layout.width() > 64 * words.size { return 0 }
+  fields.load(words, index * layout.width(), layout.width())
+}
 
 // Returns `size` counters, all at 0.
 pub fn Counters.new(size: Size, layout: Layout) -> Counters {
@@ -163,53 +174,99 @@ pub fn Counters.merge(edit self, other: Counters, random: fn() -> u64) fails Mis
   if other.layout != @layout { fail :different_layouts }
 
   lanes = Lanes(@layout)
-  @rewrite_groups((group, start, width) => {
-    lanes.merged(group, fields.load(other.words, start, width), random)
-  })
+  for first in 0..@size by lane_count(@layout) {
+    sums = lanes.merged(@group(first), other.group(first), random)
+    proof sums_laws(@layout, sums, @group(first), other.group(first))
+    @set_group(first, sums)
+  }
 
   @halving_variance += other.halving_variance
 }
 
 // Halves every count, as a way to let old events fade. An odd count goes up or down at random. A
 // full counter stays full, since half of its true count may still be past the maximum.
-pub fn Counters.halve(edit self, random: fn() -> u64) {
-  lanes = Lanes(@layout)
-  @rewrite_groups((group, _, _) => lanes.halved_unless_full(group, random()))
-  @record_halving()
-}
+pub fn Counters.halve(edit self, random: fn() -> u64) { @halve_counts(keeps_full: true, random) }
 
 // Halves every count, even in full counters. Those go on from half of the maximum, with no sign of
 // what they missed, so their estimates may be too low by more than their spread.
 pub fn Counters.halve_lossy(edit self, random: fn() -> u64) {
-  lanes = Lanes(@layout)
-  @rewrite_groups((group, _, _) => lanes.halved(group, random()))
-  @record_halving()
+  @halve_counts(keeps_full: false, random)
 }
 
-// Halving quarters the variance so far, and being off by a half either way adds a quarter.
-fn Counters.record_halving(edit self) { @halving_variance = @halving_variance / 4.0 + 0.25 }
+inline fn Counters.halve_counts(edit self, keeps_full: Bool, random: fn() -> u64) {
+  lanes = Lanes(@layout)
+  for first in 0..@size by lane_count(@layout) {
+    group = @group(first)
+    draw = random()
+    halves = if keeps_full {
+      lanes.halved_unless_full(group, draw)
+    } else {
+      lanes.halved(group, draw)
+    }
 
-// Replaces each group of counters by `change(group, first bit, width in bits)`. The last group may
-// be short, and then its unused lanes are 0 and have to stay so.
-inline fn Counters.rewrite_groups(edit self, change: fn(u64, Int, fields.FieldWidth) -> u64) {
-  end = @size * @layout.width()
-  step = group_width(@layout)
-  for start in 0..end by step {
-    width = min(step, end - start)
-    changed = change(fields.load(@words, start, width), start, width)
-    fields.store(edit @words, start, width, changed)
+    @set_group(first, halves)
   }
+
+  // Halving quarters the variance so far, and being off by a half either way adds a quarter.
+  @halving_variance = @halving_variance / 4.0 + 0.25
 }
 
 inline fn Counters.code(self, index: Size) -> u64 {
+  proved require index < @size
+
+  claim result == code_in(@words, @layout, index) and result <= full_code(@layout)
+
+  proof unfold code_in(@words, @layout, index)
   fields.load(@words, index * @layout.width(), @layout.width())
 }
 
 inline fn Counters.set_code(edit self, index: Size, code: u64) {
-  proved require index < @size
+  proved require index < @size and code <= full_code(@layout)
 
   claim @code(index) == code
   claim every other in 0..@size { other == index or @code(other) == (old self).code(other) }
 
   fields.store(edit @words, index * @layout.width(), @layout.width(), code)
+  proof unfold code_in(@words, @layout, index)
+  proof others_are_kept(@words, old @words, @layout, @size, index, 1)
+}
+
+// The number of counters in the group that begins with this one. The last group may be short.
+inline fn Counters.group_size(self, first: Size) -> Int { min(lane_count(@layout), @size - first) }
+
+// Returns the group that begins with this counter. A short one's unused lanes are 0.
+inline fn Counters.group(self, first: Size) -> u64 {
+  proved require first < @size
+
+  claim groups.has_valid_codes(@layout, result)
+  claim every i in 0..lane_count(@layout) {
+    lane(@layout, result, i)
+      == if first + i < @size { code_in(@words, @layout, first + i) } else { 0 }
+  }
+
+  proof group_laws(@words, @layout, first, @group_size(first))
+  fields.load(@words, first * @layout.width(), @group_size(first) * @layout.width())
+}
+
+inline fn Counters.set_group(edit self, first: Size, group: u64) {
+  proved require first < @size and groups.has_valid_codes(@layout, group)
+  proved require every i in @size - first..lane_count(@layout) { lane(@layout, group, i) == 0 }
+
+  claim every index in 0..@size {
+    code_in(@words, @layout, index)
+      == if first <= index < first + lane_count(@layout) {
+        lane(@layout, group, index - first)
+      } else {
+        code_in(old @words, @layout, index)
+      }
+  }
+
+  count = @group_size(first)
+  proof lane_laws.fits_fewer(group, @layout.width(), count, lane_count(@layout))
+  fields.store(edit @words, first * @layout.width(), count * @layout.width(), group)
+  proof group_laws(@words, @layout, first, count)
+  proof others_are_kept(@words, old @words, @layout, @size, first, count)
+  prove every index in first..first + count {
+    code_in(@words, @layout, index) == lane(@layout, group, index - first)
+  }
 }

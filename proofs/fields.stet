@@ -1,17 +1,22 @@
 part of fields
 
-spec fn is_set(words: [u64], position: Int) -> Bool {
-  0 <= position < 64 * words.size and has_bit(words[position / 64], position % 64)
-}
-
 pub proof fn equal_by_bits(a: u64, b: u64) {
   require every k in 0..64 { has_bit(a, k) == has_bit(b, k) }
 
   claim a == b by bits
 }
 
+pub proof fn field_bits(words: [u64], start: Int, width: FieldWidth) {
+  require 0 <= start, start + width <= 64 * words.size
+
+  claim load(words, start, width) < 1 << width
+  claim every k in 0..64 {
+    has_bit(load(words, start, width), k) == (k < width and is_set(words, start + k))
+  }
+}
+
 // A field is unchanged if its bits are.
-proof fn same_field(a: [u64], b: [u64], start: Int, width: FieldWidth) {
+pub proof fn same_field(a: [u64], b: [u64], start: Int, width: FieldWidth) {
   require 0 <= start, start + width <= 64 * a.size, a.size == b.size
   require every position in start..start + width { is_set(a, position) == is_set(b, position) }
 

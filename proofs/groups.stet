@@ -144,19 +144,20 @@ proof fn carry_reaches_top(code: u64, top: Int) {
     == if code == 0 { 0 } else { 1 } by bits
 }
 
-proof fn top_bits(lanes: Lanes, group: u64) {
+proof fn either_top_bit(lanes: Lanes, a: u64, b: u64) {
   spec layout = lanes.layout
   spec top = layout.width() - 1
-  spec flags = (group >> top) & lanes.ones
+  spec flags = ((a | b) >> top) & lanes.ones
 
   claim is_group(layout, flags)
   claim every i in 0..lane_count(layout) {
-    lane(layout, flags, i) == (lane(layout, group, i) >> top) & 1
+    lane(layout, flags, i) == ((lane(layout, a, i) | lane(layout, b, i)) >> top) & 1
   } by {
-    lane_laws.top_bit(group, layout.width(), i)
+    lane_laws.top_bit(a | b, layout.width(), i)
   }
 
-  bitwise(layout, group >> top, lanes.ones)
+  bitwise(layout, a, b)
+  bitwise(layout, (a | b) >> top, lanes.ones)
 }
 
 proof fn nonzero_laws(lanes: Lanes, group: u64) {
@@ -176,8 +177,7 @@ proof fn nonzero_laws(lanes: Lanes, group: u64) {
   low_masks(lanes, top)
   bitwise(layout, group, below_top)
   adding(layout, group & below_top, below_top)
-  bitwise(layout, u64(carried), group)
-  top_bits(lanes, u64(carried) | group)
+  either_top_bit(lanes, u64(carried), group)
   prove every i in 0..lane_count(layout) {
     lane(layout, flags, i) == if lane(layout, group, i) == 0 { 0 } else { 1 }
   } by {
@@ -278,4 +278,57 @@ proof fn small_halves_laws(lanes: Lanes, small: u64, random: u64) {
   }
 
   adding(layout, evens >> 1, small & lanes.ones & random)
+}
+
+proof fn both_small(a: u64, b: u64, bits: layouts.MantissaBits) {
+  claim if (a | b) & ~u64((1 << bits) - 1) == 0 { max(a, b) < 1 << bits } by bits
+}
+
+proof fn shortcut_laws(layout: Layout, mine: u64, theirs: u64, mantissas: u64) {
+  require has_valid_codes(layout, mine), has_valid_codes(layout, theirs)
+  require every i in 0..lane_count(layout) {
+    lane(layout, mantissas, i) == (1 << layout.mantissa_bits) - 1
+  }
+
+  require mine == 0 or theirs == 0 or (mine | theirs) & ~mantissas == 0
+
+  claim is_group(layout, mine + theirs)
+  claim has_sums(layout, u64(mine + theirs), mine, theirs, lane_count(layout))
+
+  empty_lanes(layout)
+  bitwise(layout, mine, theirs)
+  bitwise(layout, mine | theirs, mantissas)
+  prove every i in 0..lane_count(layout) {
+    a = lane(layout, mine, i)
+    b = lane(layout, theirs, i)
+    a + b <= full_code(layout) and layouts.is_sum(layout, u64(a + b), a, b)
+  } by {
+    both_small(lane(layout, mine, i), lane(layout, theirs, i), layout.mantissa_bits)
+    layouts.codes_add_up(layout, lane(layout, mine, i), lane(layout, theirs, i))
+  }
+
+  adding(layout, mine, theirs)
+}
+
+proof fn next_sum_laws(layout: Layout, sums: u64, mine: u64, theirs: u64, index: Int, random: u64) {
+  spec shift = index * layout.width()
+  spec code =
+    added(layout, lane(layout, mine, index), value_of(layout, lane(layout, theirs, index)), random)
+  spec longer = sums | (code <<% shift)
+
+  require has_valid_codes(layout, mine), has_valid_codes(layout, theirs)
+  require 0 <= index < lane_count(layout), lane_laws.fits(sums, layout.width(), index)
+  require has_sums(layout, sums, mine, theirs, index)
+
+  claim (mine >> shift) & low_mask(layout.width()) == lane(layout, mine, index)
+  claim (theirs >> shift) & low_mask(layout.width()) == lane(layout, theirs, index)
+  claim code << shift == code <<% shift
+  claim lane_laws.fits(longer, layout.width(), index + 1)
+  claim has_sums(layout, longer, mine, theirs, index + 1)
+
+  prove (index + 1) * layout.width() <= 64
+  unfold lane_laws.lane(mine, layout.width(), index)
+  unfold lane_laws.lane(theirs, layout.width(), index)
+  layouts.added_is_sum(layout, lane(layout, mine, index), lane(layout, theirs, index), random)
+  lane_laws.appending(sums, code, layout.width(), index)
 }

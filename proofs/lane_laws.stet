@@ -12,6 +12,8 @@ pub spec fn lane(word: u64, width: FieldWidth, index: Int) -> u64 {
 
 // Whether a number has no bits outside its first `count` lanes.
 pub spec fn fits(number: Int, width: FieldWidth, count: Int) -> Bool {
+  claim if result { 0 <= number <= u64.max_value() }
+
   0 <= count and count * width <= 64 and 0 <= number < 1 << (count * width)
 }
 
@@ -158,4 +160,55 @@ proof fn empty_top(word: u64, start: Int, width: FieldWidth) {
   require (word >> start) & low_mask(width) == 0
 
   claim word < 1 << start
+}
+
+// Filling the first unused lane leaves those below it alone.
+pub proof fn appending(word: u64, field: u64, width: FieldWidth, count: Int) {
+  spec longer = word | (field <<% (count * width))
+
+  require fits(word, width, count), (count + 1) * width <= 64, field < 1 << width
+
+  claim field << (count * width) == field <<% (count * width)
+  claim fits(longer, width, count + 1)
+  claim lane(longer, width, count) == field
+  claim every i in 0..count { lane(longer, width, i) == lane(word, width, i) }
+
+  field_above(word, field, count * width, width)
+  unfold lane(longer, width, count)
+  prove every i in 0..count { lane(longer, width, i) == lane(word, width, i) } by {
+    prove i * width + width <= count * width
+    lane_bits(word, width, i)
+    lane_bits(longer, width, i)
+    fields.equal_by_bits(lane(longer, width, i), lane(word, width, i))
+  }
+}
+
+proof fn field_above(word: u64, field: u64, start: Int, width: FieldWidth) {
+  spec longer = word | (field <<% start)
+
+  require 0 <= start, start + width <= 64, word < 1 << start, field < 1 << width
+
+  claim field << start == field <<% start
+  claim longer < 1 << (start + width)
+  claim (longer >> start) & low_mask(width) == field
+  claim every k in 0..64 {
+    if k < start { has_bit(longer, k) == has_bit(word, k) }
+  }
+}
+
+// Loading several neighboring fields as one puts each of them in a lane.
+pub proof fn loaded_lane(words: [u64], first: Int, count: Int, width: FieldWidth, index: Int) {
+  spec together = fields.load(words, first * width, count * width)
+  spec alone = fields.load(words, (first + index) * width, width)
+
+  require 0 <= first, 0 <= index < count, count * width <= 64
+  require (first + count) * width <= 64 * words.size
+
+  claim lane(together, width, index) == alone
+
+  prove index * width + width <= count * width
+  fields.field_bits(words, first * width, count * width)
+  fields.field_bits(words, (first + index) * width, width)
+  lane_bits(together, width, index)
+  fields.equal_by_bits(lane(together, width, index), alone)
 }

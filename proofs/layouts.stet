@@ -150,3 +150,57 @@ proof fn low_bits(number: u64, shift: Int) {
   claim number & ((u64(1) << shift) - 1) == number % (1 << shift)
   claim number - ((number >> shift) << shift) == number % (1 << shift)
 }
+
+pub proof fn added_is_sum(layout: Layout, mine: u64, theirs: u64, random: u64) {
+  spec code = added(layout, mine, value_of(layout, theirs), random)
+
+  require mine <= full_code(layout), theirs <= full_code(layout)
+
+  claim is_sum(layout, code, mine, theirs)
+
+  normal_form(layout, mine)
+  normal_form(layout, theirs)
+  count = value_of(layout, mine).saturating_add(value_of(layout, theirs))
+  prove code == rounded(layout, count, random)
+  rounding_laws(layout, theirs, count, random)
+  unfold is_sum(layout, code, mine, theirs)
+}
+
+proof fn values_need_no_rounding(layout: Layout, code: u64) {
+  spec value = value_of(layout, code)
+
+  require code <= full_code(layout)
+
+  claim layout.value_below(value) == value
+
+  normal_form(layout, code)
+  digits = u64(significand(layout, code))
+  shifting_back(layout, digits, gap_bits(layout, code))
+}
+
+proof fn shifting_back(layout: Layout, digits: u64, shift: Int) {
+  require is_normal(layout.mantissa_bits, digits, shift)
+
+  claim layout.dropped_bits(u64(digits << shift)) == shift by bits
+  claim (digits << shift) >> shift == digits
+}
+
+// These are the cases in which a merge just adds the codes.
+pub proof fn codes_add_up(layout: Layout, mine: u64, theirs: u64) {
+  require mine <= full_code(layout), theirs <= full_code(layout)
+  require mine == 0 or theirs == 0 or max(mine, theirs) < 1 << layout.mantissa_bits
+
+  claim mine + theirs <= full_code(layout)
+  claim is_sum(layout, u64(mine + theirs), mine, theirs)
+
+  code = u64(mine + theirs)
+  small_counts_are_codes(layout, 0, 0)
+  if mine > 0 and theirs > 0 {
+    small_counts_are_codes(layout, mine, 0)
+    small_counts_are_codes(layout, theirs, 0)
+    small_counts_are_codes(layout, code, 0)
+  }
+
+  values_need_no_rounding(layout, code)
+  unfold is_sum(layout, code, mine, theirs)
+}

@@ -1,0 +1,68 @@
+part of tinycount
+
+// Writing the bits of some counters leaves the rest alone.
+proof fn others_are_kept(
+  after: [u64],
+  before: [u64],
+  layout: Layout,
+  size: Size,
+  first: Int,
+  count: Int,
+) {
+  spec width = layout.width()
+
+  require after.size == before.size, size * width <= 64 * after.size
+  require every position in 0..64 * after.size {
+    first * width <= position < first * width + count * width
+      or fields.is_set(after, position) == fields.is_set(before, position)
+  }
+
+  claim every index in 0..size {
+    if index < first or index >= first + count {
+      code_in(after, layout, index) == code_in(before, layout, index)
+    }
+  } by {
+    prove index * width + width <= size * width
+    prove index * width + width <= first * width or index * width >= first * width + count * width
+    fields.same_field(after, before, index * width, width)
+    unfold code_in(after, layout, index)
+    unfold code_in(before, layout, index)
+  }
+}
+
+proof fn group_laws(words: [u64], layout: Layout, first: Size, count: Int) {
+  spec width = layout.width()
+  spec group = fields.load(words, first * width, count * width)
+
+  require 0 < count <= lane_count(layout), (first + count) * width <= 64 * words.size
+
+  claim count * width <= 64
+  claim groups.is_group(layout, group)
+  claim every i in 0..count { lane(layout, group, i) == code_in(words, layout, first + i) } by {
+    lane_laws.loaded_lane(words, first, count, width, i)
+    unfold code_in(words, layout, first + i)
+  }
+
+  claim every i in count..lane_count(layout) { lane(layout, group, i) == 0 } by {
+    lane_laws.unused_lane(group, width, count, i)
+  }
+
+  prove count * width <= lane_count(layout) * width <= 64
+  fields.field_bits(words, first * width, count * width)
+}
+
+proof fn sums_laws(layout: Layout, sums: u64, mine: u64, theirs: u64) {
+  require groups.has_sums(layout, sums, mine, theirs, lane_count(layout))
+
+  claim every i in 0..lane_count(layout) {
+    lane(layout, sums, i) <= full_code(layout)
+      and (lane(layout, sums, i) == 0 or lane(layout, mine, i) > 0 or lane(layout, theirs, i) > 0)
+  } by {
+    unfold layouts.is_sum(
+      layout,
+      lane(layout, sums, i),
+      lane(layout, mine, i),
+      lane(layout, theirs, i),
+    )
+  }
+}
