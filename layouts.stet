@@ -142,6 +142,17 @@ pub spec fn Layout.may_round(self, count: Int, to: u64) -> Bool {
   count >= 0 and (to == @value_below(count) or to == @value_above(count))
 }
 
+// The rules for a counter's value after an amount is added to it.
+pub spec fn Layout.may_add(self, before: u64, amount: u64, after: u64) -> Bool {
+  sum = before + amount
+  @may_round(sum, to: after)
+    and after >= before
+    and after >= min(amount, @maximum())
+    and (sum > @exact_up_to() or after == sum)
+    and (sum < @maximum() or after == @maximum())
+    and (amount > 0 or after == before)
+}
+
 // What a count should be rounded to. Of the `above - below` remainders that a random number may
 // have, `count - below` send it up, so the mean is the count.
 pub spec fn Layout.fair_rounding(self, count: Int, random: u64) -> Int {

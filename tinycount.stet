@@ -170,14 +170,39 @@ pub fn Counters.reset(edit self, index: Int) {
 // array ends up full. The two have to have been counted with different random numbers, or their
 // errors go the same way, and the spread understates them.
 pub fn Counters.merge(edit self, other: Counters, random: fn() -> u64) fails Mismatch {
+  claim fails == (other.size != old @size or other.layout != old @layout)
+  claim if fails { identical(self, old self) }
+  claim @size == old @size and @layout == old @layout
+  claim if succeeds {
+    every index in 0..@size {
+      @layout.may_add(before: (old self).get(index), amount: other.get(index), after: @get(index))
+    }
+  }
+
   if other.size != @size { fail :different_sizes }
   if other.layout != @layout { fail :different_layouts }
 
   lanes = Lanes(@layout)
   for first in 0..@size by lane_count(@layout) {
+    invariant every index in 0..@size {
+      code = code_in(@words, @layout, index)
+      before = code_in(old @words, @layout, index)
+      if index < first {
+        layouts.is_sum(@layout, code, before, code_in(other.words, @layout, index))
+      } else {
+        code == before
+      }
+    }
+
     sums = lanes.merged(@group(first), other.group(first), random)
     proof sums_laws(@layout, sums, @group(first), other.group(first))
     @set_group(first, sums)
+  }
+
+  prove every index in 0..@size {
+    @layout.may_add((old self).get(index), other.get(index), @get(index))
+  } by {
+    layouts.sums_keep_the_rules(@layout, @code(index), (old self).code(index), other.code(index))
   }
 
   @halving_variance += other.halving_variance

@@ -204,3 +204,13 @@ pub proof fn codes_add_up(layout: Layout, mine: u64, theirs: u64) {
   values_need_no_rounding(layout, code)
   unfold is_sum(layout, code, mine, theirs)
 }
+
+pub proof fn sums_keep_the_rules(layout: Layout, code: u64, mine: u64, theirs: u64) {
+  require is_sum(layout, code, mine, theirs)
+
+  claim layout.may_add(value_of(layout, mine), value_of(layout, theirs), value_of(layout, code))
+
+  unfold is_sum(layout, code, mine, theirs)
+  rounding_stays_close(layout, value_of(layout, mine) + value_of(layout, theirs))
+  values_need_no_rounding(layout, mine)
+}
