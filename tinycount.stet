@@ -210,23 +210,62 @@ pub fn Counters.merge(edit self, other: Counters, random: fn() -> u64) fails Mis
 
 // Halves every count, as a way to let old events fade. An odd count goes up or down at random. A
 // full counter stays full, since half of its true count may still be past the maximum.
-pub fn Counters.halve(edit self, random: fn() -> u64) { @halve_counts(keeps_full: true, random) }
+pub fn Counters.halve(edit self, random: fn() -> u64) {
+  claim @size == old @size and @layout == old @layout
+  claim every index in 0..@size {
+    if (old self).is_full(index) {
+      @is_full(index)
+    } else {
+      is_half(@get(index), of: (old self).get(index))
+    }
+  }
+
+  @halve_counts(keeps_full: true, random)
+}
 
 // Halves every count, even in full counters. Those go on from half of the maximum, with no sign of
 // what they missed, so their estimates may be too low by more than their spread.
 pub fn Counters.halve_lossy(edit self, random: fn() -> u64) {
+  claim @size == old @size and @layout == old @layout
+  claim every index in 0..@size { is_half(@get(index), of: (old self).get(index)) }
+
   @halve_counts(keeps_full: false, random)
 }
 
+// An odd count may be rounded either way.
+spec fn is_half(half: u64, of: u64) -> Bool { of - 1 <= 2 * half <= of + 1 }
+
 inline fn Counters.halve_counts(edit self, keeps_full: Bool, random: fn() -> u64) {
+  claim every index in 0..@size {
+    if keeps_full and (old self).is_full(index) {
+      @is_full(index)
+    } else {
+      is_half(@get(index), of: (old self).get(index))
+    }
+  } by {
+    unfold is_halved(@layout, @code(index), (old self).code(index), keeps_full)
+  }
+
   lanes = Lanes(@layout)
   for first in 0..@size by lane_count(@layout) {
+    invariant every index in 0..@size {
+      code = code_in(@words, @layout, index)
+      before = code_in(old @words, @layout, index)
+      if index < first { is_halved(@layout, code, before, keeps_full) } else { code == before }
+    }
+
     group = @group(first)
     draw = random()
     halves = if keeps_full {
       lanes.halved_unless_full(group, draw)
     } else {
       lanes.halved(group, draw)
+    }
+
+    prove every i in 0..lane_count(@layout) {
+      is_halved(@layout, lane(@layout, halves, i), lane(@layout, group, i), keeps_full)
+    } by {
+      halving_laws(@layout, lane(@layout, group, i), lane(@layout, draw, i), keeps_full)
     }
 
     @set_group(first, halves)

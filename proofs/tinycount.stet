@@ -66,3 +66,29 @@ proof fn sums_laws(layout: Layout, sums: u64, mine: u64, theirs: u64) {
     )
   }
 }
+
+// Whether halving a counter may give this code.
+spec fn is_halved(layout: Layout, code: u64, before: u64, keeps_full: Bool) -> Bool {
+  opaque
+
+  claim if result { code <= before }
+
+  if keeps_full and before == full_code(layout) { return code == before }
+  code <= before <= full_code(layout)
+    and is_half(value_of(layout, code), of: value_of(layout, before))
+}
+
+proof fn halving_laws(layout: Layout, code: u64, random: u64, keeps_full: Bool) {
+  spec half = if keeps_full and code == full_code(layout) {
+    code
+  } else {
+    layouts.halved(layout, code, random)
+  }
+
+  require code <= full_code(layout)
+
+  claim is_halved(layout, half, code, keeps_full)
+
+  layouts.halving_halves_the_value(layout, code, random)
+  unfold is_halved(layout, half, code, keeps_full)
+}
