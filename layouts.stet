@@ -153,6 +153,14 @@ pub spec fn Layout.may_add(self, before: u64, amount: u64, after: u64) -> Bool {
     and (amount > 0 or after == before)
 }
 
+// The same, after 1 is added to it a number of times.
+pub spec fn Layout.may_increment(self, before: u64, times: Int, after: u64) -> Bool {
+  sum = before + times
+  before <= after <= @maximum()
+    and (if sum <= @exact_up_to() { after == sum } else { after >= @exact_up_to() })
+    and (times > 0 or after == before)
+}
+
 // What a count should be rounded to. Of the `above - below` remainders that a random number may
 // have, `count - below` send it up, so the mean is the count.
 pub spec fn Layout.fair_rounding(self, count: Int, random: u64) -> Int {
@@ -231,6 +239,12 @@ pub spec fn is_sum(layout: Layout, code: u64, mine: u64, theirs: u64) -> Bool {
       to: value_of(layout, code),
     )
     and value_of(layout, code) >= max(value_of(layout, mine), value_of(layout, theirs))
+}
+
+// Whether a number of increments may give this code. Each one advances it by at most 1, and always
+// does below the threshold.
+pub spec fn is_incremented(layout: Layout, code: u64, before: u64, times: Int) -> Bool {
+  before <= code <= before + times and code >= min(before + times, layout.exact_up_to())
 }
 
 // The code for half of a code's value. The lowest bit of `random` rounds an odd one.

@@ -12,7 +12,7 @@ pub module
 
 import ./fields
 import ./groups { Lanes, lane, lane_count }
-import ./layouts { full_code, value_of }
+import ./layouts { full_code, is_incremented, value_of }
 import ./proofs/lane_laws
 import ./spread
 
@@ -146,12 +146,47 @@ const prefetch_distance = 16
 // for the cache, this is faster than calling `add` for each, since it fetches counters ahead of
 // time.
 pub fn Counters.increment_all(edit self, indexes: [Int], random: fn() -> u64) {
+  claim @size == old @size and @layout == old @layout
+  claim every index in 0..@size {
+    @layout.may_increment(
+      before: (old self).get(index),
+      times: indexes.count_of(index),
+      after: @get(index),
+    )
+  } by {
+    layouts.increments_keep_the_rules(
+      @layout,
+      @code(index),
+      (old self).code(index),
+      indexes.count_of(index),
+    )
+  }
+
+  // Each increment goes no further than the next value that the counter can show.
+  claim every index in 0..@size {
+    @code(index) <= (old self).code(index) + indexes.count_of(index)
+  }
+
   for at, index in indexes {
+    invariant every i in 0..@size {
+      is_incremented(
+        @layout,
+        code_in(@words, @layout, i),
+        code_in(old @words, @layout, i),
+        indexes[..at].count_of(i),
+      )
+    }
+
     if indexes.get(at + prefetch_distance) is some(later) {
       @words.prefetch(later * @layout.width() / 64)
     }
 
-    @add(index, 1, random())
+    // A `require` would take another pass over the indexes, which costs a tenth of the time.
+    if not (0 <= index < @size) { panic("a counter's index is out of range") }
+
+    draw = random()
+    proof layouts.added_is_incremented(@layout, @code(index), draw)
+    @set_code(index, layouts.added(@layout, @code(index), 1, draw))
   }
 }
 

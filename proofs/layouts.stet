@@ -43,7 +43,9 @@ proof fn values_rise(layout: Layout, low: u64, high: u64) {
   require low <= high <= full_code(layout)
 
   claim value_of(layout, low) <= value_of(layout, high)
+  claim if low < high { value_of(layout, low) < value_of(layout, high) }
 
+  normal_form(layout, low)
   normal_form(layout, high)
   scaled_order(
     layout.mantissa_bits,
@@ -144,6 +146,33 @@ proof fn rounding_is_fair(layout: Layout, count: u64, random: u64) {
   }
 }
 
+proof fn one_step(layout: Layout, code: u64, count: u64, random: u64) {
+  require code < full_code(layout), count <= value_of(layout, code) + 1
+
+  claim rounded(layout, count, random) <= code + 1
+
+  shift = (count >> (layout.mantissa_bits + 1)).bit_width()
+  below = (shift << layout.mantissa_bits) + (count >> shift)
+  if below <= code or code + 1 == full_code(layout) { return }
+
+  // Then the count is the next code's value, so it isn't rounded.
+  count_form(layout.mantissa_bits, count)
+  next = u64(code + 1)
+  values_rise(layout, code, next)
+  normal_form(layout, next)
+  scaled_order(
+    layout.mantissa_bits,
+    significand(layout, next),
+    gap_bits(layout, next),
+    count >> shift,
+    shift,
+  )
+  low_bits(count, shift)
+  prove below == next
+  value_of_normal(layout, count >> shift, shift)
+  prove count % (1 << shift) == 0
+}
+
 proof fn low_bits(number: u64, shift: Int) {
   require 0 <= shift < 64
 
@@ -213,4 +242,45 @@ pub proof fn sums_keep_the_rules(layout: Layout, code: u64, mine: u64, theirs: u
   unfold is_sum(layout, code, mine, theirs)
   rounding_stays_close(layout, value_of(layout, mine) + value_of(layout, theirs))
   values_need_no_rounding(layout, mine)
+}
+
+pub proof fn added_is_incremented(layout: Layout, code: u64, random: u64) {
+  require code <= full_code(layout)
+
+  claim is_incremented(layout, added(layout, code, 1, random), code, 1)
+
+  normal_form(layout, code)
+  count = value_of(layout, code).saturating_add(1)
+  prove added(layout, code, 1, random) == rounded(layout, count, random)
+  if code < full_code(layout) { one_step(layout, code, count, random) }
+  if code < layout.exact_up_to() {
+    small_counts_are_codes(layout, code, random)
+    small_counts_are_codes(layout, count, random)
+  }
+}
+
+pub proof fn increments_keep_the_rules(layout: Layout, code: u64, before: u64, times: Int) {
+  require code <= full_code(layout), is_incremented(layout, code, before, times)
+
+  claim layout.may_increment(value_of(layout, before), times, value_of(layout, code))
+
+  values_rise(layout, before, code)
+  values_rise(layout, code, full_code(layout))
+  around_the_threshold(layout, before)
+  around_the_threshold(layout, code)
+}
+
+proof fn around_the_threshold(layout: Layout, code: u64) {
+  spec threshold = layout.exact_up_to()
+
+  require code <= full_code(layout)
+
+  claim if code <= threshold {
+    value_of(layout, code) == code
+  } else {
+    value_of(layout, code) > threshold
+  }
+
+  small_counts_are_codes(layout, min(code, threshold), 0)
+  if code > threshold { values_rise(layout, threshold, code) }
 }
