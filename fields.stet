@@ -14,6 +14,7 @@ pub spec fn is_set(words: [u64], position: Int) -> Bool {
 // Returns the field that begins at bit `start`.
 pub inline fn load(words: [u64], start: Int, width: FieldWidth) -> u64 {
   require start >= 0
+  proved require start + width <= 64 * words.size
 
   at = start / 64
   offset = start % 64
@@ -25,6 +26,7 @@ pub inline fn load(words: [u64], start: Int, width: FieldWidth) -> u64 {
 // Overwrites the field that begins at bit `start`.
 pub inline fn store(edit words: [u64], start: Int, width: FieldWidth, field: u64) {
   require start >= 0, field <= low_mask(width)
+  proved require start + width <= 64 * words.size
 
   claim load(words, start, width) == field
   claim every position in 0..64 * words.size {
@@ -34,15 +36,23 @@ pub inline fn store(edit words: [u64], start: Int, width: FieldWidth, field: u64
   at = start / 64
   offset = start % 64
   mask = low_mask(width)
+  proof no_high_bits(field, width)
   words[at] = (words[at] & ~(mask <<% offset)) | (field <<% offset)
   prove every k in 0..64 {
-    if k < offset or k >= offset + width { has_bit(words[at], k) == has_bit((old words)[at], k) }
+    has_bit(words[at], k)
+      == if offset <= k < offset + width {
+        has_bit(field, k - offset)
+      } else {
+        has_bit((old words)[at], k)
+      }
   } by {
-    first_word_keeps_bit((old words)[at], offset, width, field, k)
+    first_word_bit((old words)[at], offset, width, field, k)
   }
 
   if offset + width > 64 {
     stored = 64 - offset
     words[at + 1] = (words[at + 1] & ~(mask >> stored)) | (field >> stored)
   }
+
+  proof reads_back(words, start, width, field)
 }

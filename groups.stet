@@ -56,28 +56,55 @@ pub inline fn Lanes.merged(self, mine: u64, theirs: u64, random: fn() -> u64) ->
   claim is_group(@layout, result)
   claim has_sums(@layout, result, mine, theirs, lane_count(@layout))
 
-  // Most tallies are empty or small, and then their codes add up with no rounding and no carry.
-  proof low_masks(self, @layout.mantissa_bits)
-  mantissas = (@ones << @layout.mantissa_bits) - @ones
-  if mine == 0 or theirs == 0 or (mine | theirs) & ~mantissas == 0 {
-    proof shortcut_laws(@layout, mine, theirs, mantissas)
-    return mine + theirs
-  }
+  if @plain_sum(mine, theirs) is some(plain) { return plain }
 
-  mask = low_mask(@layout.width())
   var sums = u64(0)
   for index in 0..lane_count(@layout) {
     invariant lane_laws.fits(sums, @layout.width(), index)
     invariant has_sums(@layout, sums, mine, theirs, index)
 
-    shift = index * @layout.width()
-    draw = random()
-    proof next_sum_laws(@layout, sums, mine, theirs, index, draw)
-    amount = value_of(@layout, (theirs >> shift) & mask)
-    sums |= added(@layout, (mine >> shift) & mask, amount, draw) << shift
+    sums = with_next_sum(@layout, sums, mine, theirs, index, random())
   }
 
   sums
+}
+
+// Most tallies are empty or small, and then their codes add up with no rounding and no carry.
+fn Lanes.plain_sum(self, mine: u64, theirs: u64) -> u64? {
+  proved require has_valid_codes(@layout, mine) and has_valid_codes(@layout, theirs)
+
+  claim if result is some(sums) {
+    is_group(@layout, sums) and has_sums(@layout, sums, mine, theirs, lane_count(@layout))
+  }
+
+  proof low_masks(self, @layout.mantissa_bits)
+  mantissas = (@ones << @layout.mantissa_bits) - @ones
+  if mine != 0 and theirs != 0 and (mine | theirs) & ~mantissas != 0 { return none }
+  proof shortcut_laws(@layout, mine, theirs, mantissas)
+  mine + theirs
+}
+
+// Puts the sum of one lane above those of the lanes before it.
+fn with_next_sum(
+  layout: Layout,
+  sums: u64,
+  mine: u64,
+  theirs: u64,
+  index: Int,
+  random: u64,
+) -> u64 {
+  proved require has_valid_codes(layout, mine) and has_valid_codes(layout, theirs)
+  proved require 0 <= index < lane_count(layout) and lane_laws.fits(sums, layout.width(), index)
+  proved require has_sums(layout, sums, mine, theirs, index)
+
+  claim lane_laws.fits(result, layout.width(), index + 1)
+  claim has_sums(layout, result, mine, theirs, index + 1)
+
+  proof next_sum_laws(layout, sums, mine, theirs, index, random)
+  mask = low_mask(layout.width())
+  shift = index * layout.width()
+  amount = value_of(layout, (theirs >> shift) & mask)
+  sums | (added(layout, (mine >> shift) & mask, amount, random) << shift)
 }
 
 // Halves the value in every lane. Each lane has a bit of `random` to itself.

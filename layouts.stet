@@ -178,9 +178,13 @@ pub fn full_code(layout: Layout) -> u64 {
 }
 
 // The gap from this code's value to the next is 2 to the power of the result.
-fn gap_bits(layout: Layout, code: u64) -> Int { Int(max(code >> layout.mantissa_bits, 1) - 1) }
+inline fn gap_bits(layout: Layout, code: u64) -> Int {
+  Int(max(code >> layout.mantissa_bits, 1) - 1)
+}
 
 pub fn value_of(layout: Layout, code: u64) -> u64 {
+  proved require code <= full_code(layout)
+
   shift = gap_bits(layout, code)
   (code - (u64(shift) << layout.mantissa_bits)) << shift
 }
@@ -199,11 +203,10 @@ fn rounded(layout: Layout, count: u64, random: u64) -> u64 {
 pub fn added(layout: Layout, code: u64, amount: u64, random: u64) -> u64 {
   spec sum = value_of(layout, code) + amount
 
-  claim result <= full_code(layout)
-  claim if code <= full_code(layout) {
-    result >= code and value_of(layout, result) >= value_of(layout, code)
-  }
+  proved require code <= full_code(layout)
 
+  claim result <= full_code(layout)
+  claim result >= code and value_of(layout, result) >= value_of(layout, code)
   claim if sum <= layout.exact_up_to() { value_of(layout, result) == sum }
   claim if sum >= layout.maximum() { result == full_code(layout) }
   claim value_of(layout, result) == layout.fair_rounding(sum, random)

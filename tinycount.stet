@@ -10,6 +10,8 @@
 
 pub module
 
+must only panic explicitly
+
 import ./fields
 import ./groups { Lanes, lane, lane_count }
 import ./layouts { full_code, is_incremented, value_of }
@@ -177,7 +179,7 @@ pub fn Counters.increment_all(edit self, indexes: [Int], random: fn() -> u64) {
       )
     }
 
-    if indexes.get(at + prefetch_distance) is some(later) {
+    if indexes.get(at + prefetch_distance) is some(later) and 0 <= later < @size {
       @words.prefetch(later * @layout.width() / 64)
     }
 

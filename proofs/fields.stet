@@ -25,9 +25,28 @@ pub proof fn same_field(a: [u64], b: [u64], start: Int, width: FieldWidth) {
   equal_by_bits(load(a, start, width), load(b, start, width))
 }
 
-proof fn first_word_keeps_bit(word: u64, offset: Int, width: FieldWidth, field: u64, k: Int) {
-  require 0 <= offset < 64, 0 <= k < 64, field <= low_mask(width), k < offset or k >= offset + width
+proof fn no_high_bits(field: u64, width: FieldWidth) {
+  require field <= low_mask(width)
+
+  claim every k in 0..64 { k < width or not has_bit(field, k) } by bits
+}
+
+proof fn reads_back(words: [u64], start: Int, width: FieldWidth, field: u64) {
+  require 0 <= start, start + width <= 64 * words.size, field <= low_mask(width)
+  require every k in 0..width { is_set(words, start + k) == has_bit(field, k) }
+
+  claim load(words, start, width) == field
+
+  no_high_bits(field, width)
+  field_bits(words, start, width)
+  equal_by_bits(load(words, start, width), field)
+}
+
+proof fn first_word_bit(word: u64, offset: Int, width: FieldWidth, field: u64, k: Int) {
+  require 0 <= offset < 64, 0 <= k < 64, field <= low_mask(width)
 
   claim has_bit((word & ~(low_mask(width) <<% offset)) | (field <<% offset), k)
-    == has_bit(word, k) by bits
+    == if offset <= k < offset + width { has_bit(field, k - offset) } else { has_bit(word, k) }
+
+  no_high_bits(field, width)
 }

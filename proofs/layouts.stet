@@ -104,7 +104,7 @@ proof fn rounding_laws(layout: Layout, code: u64, count: u64, random: u64) {
 proof fn value_of_normal(layout: Layout, digits: u64, shift: Int) {
   spec code = (shift << layout.mantissa_bits) + digits
 
-  require is_normal(layout.mantissa_bits, digits, shift)
+  require is_normal(layout.mantissa_bits, digits, shift), code <= full_code(layout)
 
   claim value_of(layout, u64(code)) == digits << shift by bits
   claim if code < full_code(layout) {
@@ -123,7 +123,6 @@ proof fn rounding_is_fair(layout: Layout, count: u64, random: u64) {
   shift = (count >> (layout.mantissa_bits + 1)).bit_width()
   prove shift == layout.dropped_bits(count) by bits
   count_form(layout.mantissa_bits, count)
-  value_of_normal(layout, count >> shift, shift)
   below = (shift << layout.mantissa_bits) + (count >> shift)
   full = full_code(layout)
   normal_form(layout, full)
@@ -135,6 +134,7 @@ proof fn rounding_is_fair(layout: Layout, count: u64, random: u64) {
     shift,
   )
   prove below < full
+  value_of_normal(layout, count >> shift, shift)
   low_bits(count, shift)
   low_bits(random, shift)
   prove layout.value_below(count) == (count >> shift) << shift
