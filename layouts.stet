@@ -148,7 +148,7 @@ pub spec fn Layout.may_add(self, before: u64, amount: u64, after: u64) -> Bool {
   @may_round(sum, to: after)
     and after >= before
     and after >= min(amount, @maximum())
-    and (sum > @exact_up_to() or after == sum)
+    and (if sum <= @exact_up_to() { after == sum } else { after >= @exact_up_to() })
     and (sum < @maximum() or after == @maximum())
     and (amount > 0 or after == before)
 }

@@ -1,11 +1,21 @@
 // How far an estimate is likely to be from the true count.
 import ./layouts { Layout }
 
+part proofs/spread
+
+// The prover can't follow a larger u64 into a float, so the spreads of those are only tested.
+pub spec fn fits_an_int(value: u64) -> Bool { value < 1 << 63 }
+
 // Estimates the variance of a counter that shows this value. Crossing a gap by ones adds gap² - gap
 // to the variance, and this is that sum over all the gaps below the value (Csűrös, "Approximate
 // counting with a floating-point counter", 2010). Larger additions and merges round less often, so
 // for those it errs on the high side.
 pub fn variance(layout: Layout, value: u64) -> F64 {
+  claim if value < layout.exact_up_to() { result == 0.0 }
+  claim if layout.exact_up_to() <= value <= layout.maximum() and fits_an_int(value) {
+    0.25 <= result <= 1e41
+  }
+
   if value < layout.exact_up_to() { return 0.0 }
 
   // At the threshold the sum is still 0, but the count may have been rounded down to it.
@@ -13,6 +23,7 @@ pub fn variance(layout: Layout, value: u64) -> F64 {
 
   // The gaps add up to the value. The last term makes up for those below the threshold, which are
   // 1 and not fractions.
+  proof past_the_threshold(layout, value)
   squared_gaps(layout, value) - F64(value) + F64(2 << layout.mantissa_bits) / 3.0
 }
 
@@ -21,6 +32,8 @@ pub fn variance(layout: Layout, value: u64) -> F64 {
 // least the sum above, and falls to a quarter when the value is halved, just as the real variance
 // does.
 pub fn variance_after_halving(layout: Layout, value: u64) -> F64 {
+  claim if fits_an_int(value) { 0.0 <= result <= 1e40 }
+
   if value == 0 or layout.relative_error() == 0.0 { 0.0 } else { squared_gaps(layout, value) }
 }
 
@@ -28,7 +41,14 @@ pub fn variance_after_halving(layout: Layout, value: u64) -> F64 {
 fn squared_gaps(layout: Layout, value: u64) -> F64 {
   require value > 0
 
+  claim if fits_an_int(value) { 0.0 <= result <= 1e40 }
+
   power_of_two = F64(u64(1) << (value.bit_width() - 1))
   gap = power_of_two / F64(1 << layout.mantissa_bits)
+  proof if fits_an_int(value) {
+    leading_bit(value)
+    gaps_are_positive(F64(value), power_of_two, F64(1 << layout.mantissa_bits))
+  }
+
   gap * (F64(value) - power_of_two * 2.0 / 3.0)
 }

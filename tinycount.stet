@@ -68,6 +68,7 @@ pub type Counters {
 }
   claim @words.size == (@size * @layout.width()).ceil_div(64)
   claim every index in 0..@size { code_in(@words, @layout, index) <= full_code(@layout) }
+  claim @halving_variance == 0.0 or @halving_variance >= 0.25
 
 spec fn code_in(words: [u64], layout: Layout, index: Int) -> u64 {
   opaque
@@ -91,6 +92,9 @@ pub fn Counters.byte_size(self) -> Int { @words.size * 8 }
 pub fn Counters.get(self, index: Int) -> u64 {
   require 0 <= index < @size
 
+  claim result <= @layout.maximum()
+
+  proof layouts.values_rise(@layout, @code(index), full_code(@layout))
   value_of(@layout, @code(index))
 }
 
@@ -100,7 +104,14 @@ pub fn Counters.is_full(self, index: Int) -> Bool {
 
   claim result == (@get(index) == @layout.maximum())
 
+  proof layouts.values_rise(@layout, @code(index), full_code(@layout))
   @code(index) == full_code(@layout)
+}
+
+// Whether a counter has never been rounded. Each method that edits counters claims when that can
+// still be so, and `estimate` that only such a counter has a spread of 0.
+pub spec fn Counters.is_exact(self, index: Int) -> Bool {
+  0 <= index < @size and @halving_variance == 0.0 and @get(index) < @layout.exact_up_to()
 }
 
 // Returns a counter's estimated count, and how far to trust it.
@@ -108,6 +119,9 @@ pub fn Counters.estimate(self, index: Int) -> Estimate {
   require 0 <= index < @size
 
   claim result.value == @get(index) and result.is_full == @is_full(index)
+  claim if @is_exact(index) { result.spread == 0.0 }
+  claim if not @is_exact(index) and spread.fits_an_int(result.value) { result.spread > 0.0 }
+  claim if result.is_full { result.spread == F64.infinity() }
 
   value = @get(index)
   if @is_full(index) {
@@ -118,6 +132,14 @@ pub fn Counters.estimate(self, index: Int) -> Estimate {
 }
 
 fn Counters.variance(self, value: u64) -> F64 {
+  proved require value <= @layout.maximum()
+
+  claim if @halving_variance == 0.0 and value < @layout.exact_up_to() {
+    result == 0.0
+  } else {
+    result >= 0.25 or not spread.fits_an_int(value)
+  }
+
   if @halving_variance == 0.0 { return spread.variance(@layout, value) }
   spread.variance_after_halving(@layout, value) + @halving_variance
 }
@@ -135,6 +157,12 @@ pub fn Counters.add(edit self, index: Int, amount: u64, random: u64) {
   }
 
   claim @get(index) == @layout.fair_rounding(before + amount, random)
+  claim @is_exact(index)
+      == ((old self).is_exact(index) and before + amount < @layout.exact_up_to()) by {
+    layouts.rounding_stays_close(@layout, before + amount)
+  }
+
+  claim identical(@halving_variance, old @halving_variance)
 
   claim @size == old @size and @layout == old @layout
   claim every other in 0..@size { other == index or @get(other) == (old self).get(other) }
@@ -163,6 +191,8 @@ pub fn Counters.increment_all(edit self, indexes: [Int], random: fn() -> u64) {
       indexes.count_of(index),
     )
   }
+
+  claim identical(@halving_variance, old @halving_variance)
 
   // Each increment goes no further than the next value that the counter can show.
   claim every index in 0..@size {
@@ -197,6 +227,7 @@ pub fn Counters.reset(edit self, index: Int) {
   require 0 <= index < @size
 
   claim @get(index) == 0
+  claim identical(@halving_variance, old @halving_variance)
   claim @size == old @size and @layout == old @layout
   claim every other in 0..@size { other == index or @get(other) == (old self).get(other) }
 
@@ -213,6 +244,15 @@ pub fn Counters.merge(edit self, other: Counters, random: fn() -> u64) fails Mis
   claim if succeeds {
     every index in 0..@size {
       @layout.may_add(before: (old self).get(index), amount: other.get(index), after: @get(index))
+    }
+  }
+
+  claim if succeeds {
+    every index in 0..@size {
+      @is_exact(index)
+        == ((old self).is_exact(index)
+          and other.is_exact(index)
+          and (old self).get(index) + other.get(index) < @layout.exact_up_to())
     }
   }
 
@@ -257,6 +297,8 @@ pub fn Counters.halve(edit self, random: fn() -> u64) {
     }
   }
 
+  claim every index in 0..@size { not @is_exact(index) }
+
   @halve_counts(keeps_full: true, random)
 }
 
@@ -265,6 +307,7 @@ pub fn Counters.halve(edit self, random: fn() -> u64) {
 pub fn Counters.halve_lossy(edit self, random: fn() -> u64) {
   claim @size == old @size and @layout == old @layout
   claim every index in 0..@size { is_half(@get(index), of: (old self).get(index)) }
+  claim every index in 0..@size { not @is_exact(index) }
 
   @halve_counts(keeps_full: false, random)
 }
@@ -273,6 +316,7 @@ pub fn Counters.halve_lossy(edit self, random: fn() -> u64) {
 spec fn is_half(half: u64, of: u64) -> Bool { of - 1 <= 2 * half <= of + 1 }
 
 inline fn Counters.halve_counts(edit self, keeps_full: Bool, random: fn() -> u64) {
+  claim @halving_variance >= 0.25
   claim every index in 0..@size {
     if keeps_full and (old self).is_full(index) {
       @is_full(index)

@@ -226,3 +226,18 @@ test "the variances of halved arrays add up when they're merged" {
   total.halve_either(is_lossy: each(false, true), () => 0)
   expect total.estimate(0).spread == 1.25.sqrt()
 }
+
+test "a count that's too large for an Int has a spread near its layout's error" {
+  for mantissa_bits in 2..=26 {
+    layout = Layout { exponent_bits: 6, mantissa_bits }
+    for is_halved in [false, true] {
+      var counters = Counters(2, layout)
+      if is_halved { counters.halve(() => 0) }
+      for index, count in [u64(1) << 63, layout.maximum() - 1] {
+        counters.add(index, count, u64.max_value())
+        estimate = counters.estimate(index)
+        expect 0.8 < estimate.spread / (F64(estimate.value) * layout.relative_error()) <= 1.0
+      }
+    }
+  }
+}

@@ -39,7 +39,7 @@ proof fn scaled_order(mantissa_bits: Int, low: Int, low_shift: Int, high: Int, h
   if low_shift < high_shift { prove 2 << low_shift <= 1 << high_shift }
 }
 
-proof fn values_rise(layout: Layout, low: u64, high: u64) {
+pub proof fn values_rise(layout: Layout, low: u64, high: u64) {
   require low <= high <= full_code(layout)
 
   claim value_of(layout, low) <= value_of(layout, high)
