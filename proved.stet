@@ -1,0 +1,19 @@
+// A function that takes a closure is only proved for the closures that the project gives it. These
+// give it one that plays back any list of numbers, which stands for any generator.
+import ./tinycount { Counters, Mismatch }
+
+pub fn increment_all(edit counters: Counters, indexes: [Int], edit draws: List<u64>) {
+  counters.increment_all(indexes, () => draws.pop() else 0)
+}
+
+pub fn merge(edit counters: Counters, other: Counters, edit draws: List<u64>) fails Mismatch {
+  counters.merge(other, () => draws.pop() else 0)
+}
+
+pub fn halve(edit counters: Counters, edit draws: List<u64>) {
+  counters.halve(() => draws.pop() else 0)
+}
+
+pub fn halve_lossy(edit counters: Counters, edit draws: List<u64>) {
+  counters.halve_lossy(() => draws.pop() else 0)
+}
