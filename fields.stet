@@ -36,18 +36,7 @@ pub inline fn store(edit words: [u64], start: Int, width: FieldWidth, field: u64
   at = start / 64
   offset = start % 64
   mask = low_mask(width)
-  proof no_high_bits(field, width)
   words[at] = (words[at] & ~(mask <<% offset)) | (field <<% offset)
-  prove every k in 0..64 {
-    has_bit(words[at], k)
-      == if offset <= k < offset + width {
-        has_bit(field, k - offset)
-      } else {
-        has_bit((old words)[at], k)
-      }
-  } by {
-    first_word_bit((old words)[at], offset, width, field, k)
-  }
 
   if offset + width > 64 {
     stored = 64 - offset

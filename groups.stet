@@ -60,8 +60,9 @@ pub inline fn Lanes.merged(self, mine: u64, theirs: u64, random: fn() -> u64) ->
 
   var sums = u64(0)
   for index in 0..lane_count(@layout) {
-    invariant lane_laws.fits(sums, @layout.width(), index)
+    // The lanes below this one have their sums, and the rest are still empty.
     invariant has_sums(@layout, sums, mine, theirs, index)
+      and lane_laws.fits(sums, @layout.width(), index)
 
     sums = with_next_sum(@layout, sums, mine, theirs, index, random())
   }

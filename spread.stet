@@ -45,10 +45,5 @@ fn squared_gaps(layout: Layout, value: u64) -> F64 {
 
   power_of_two = F64(u64(1) << (value.bit_width() - 1))
   gap = power_of_two / F64(1 << layout.mantissa_bits)
-  proof if fits_an_int(value) {
-    leading_bit(value)
-    gaps_are_positive(F64(value), power_of_two, F64(1 << layout.mantissa_bits))
-  }
-
   gap * (F64(value) - power_of_two * 2.0 / 3.0)
 }

@@ -323,8 +323,6 @@ inline fn Counters.halve_counts(edit self, keeps_full: Bool, random: fn() -> u64
     } else {
       is_half(@get(index), of: (old self).get(index))
     }
-  } by {
-    unfold is_halved(@layout, @code(index), (old self).code(index), keeps_full)
   }
 
   lanes = Lanes(@layout)

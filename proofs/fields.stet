@@ -38,15 +38,5 @@ proof fn reads_back(words: [u64], start: Int, width: FieldWidth, field: u64) {
   claim load(words, start, width) == field
 
   no_high_bits(field, width)
-  field_bits(words, start, width)
   equal_by_bits(load(words, start, width), field)
-}
-
-proof fn first_word_bit(word: u64, offset: Int, width: FieldWidth, field: u64, k: Int) {
-  require 0 <= offset < 64, 0 <= k < 64, field <= low_mask(width)
-
-  claim has_bit((word & ~(low_mask(width) <<% offset)) | (field <<% offset), k)
-    == if offset <= k < offset + width { has_bit(field, k - offset) } else { has_bit(word, k) }
-
-  no_high_bits(field, width)
 }

@@ -5,10 +5,7 @@ proof fn ones_at(width: layouts.Width, index: Int) {
 
   require 0 <= index < 64 / width
 
-  claim lane_laws.lane(ones, width, index) == 1 by {
-    unfold lane_laws.lane(ones, width, index)
-    cases width
-  }
+  claim lane_laws.lane(ones, width, index) == 1
 }
 
 proof fn lowest_bits_are_ones(layout: Layout) {
@@ -67,9 +64,7 @@ proof fn subtracting(layout: Layout, a: u64, b: u64) {
 
 proof fn empty_lanes(layout: Layout) {
   claim is_group(layout, 0)
-  claim every i in 0..lane_count(layout) { lane(layout, 0, i) == 0 } by {
-    lane_laws.unused_lane(0, layout.width(), 0, i)
-  }
+  claim every i in 0..lane_count(layout) { lane(layout, 0, i) == 0 }
 }
 
 // Multiplying puts a code in each lane whose flag is 1.
@@ -82,7 +77,6 @@ proof fn scaling(layout: Layout, flags: u64, code: u64) {
     lane(layout, u64(flags * code), i) == if lane(layout, flags, i) == 0 { 0 } else { code }
   }
 
-  empty_lanes(layout)
   lane_laws.no_carry(0, flags, code, layout.width(), lane_count(layout))
 }
 
@@ -326,9 +320,6 @@ proof fn next_sum_laws(layout: Layout, sums: u64, mine: u64, theirs: u64, index:
   claim lane_laws.fits(longer, layout.width(), index + 1)
   claim has_sums(layout, longer, mine, theirs, index + 1)
 
-  prove (index + 1) * layout.width() <= 64
-  unfold lane_laws.lane(mine, layout.width(), index)
-  unfold lane_laws.lane(theirs, layout.width(), index)
   layouts.added_is_sum(layout, lane(layout, mine, index), lane(layout, theirs, index), random)
   lane_laws.appending(sums, code, layout.width(), index)
 }

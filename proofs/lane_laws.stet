@@ -23,16 +23,12 @@ pub proof fn lane_bits(word: u64, width: FieldWidth, index: Int) {
   claim every k in 0..64 {
     has_bit(lane(word, width, index), k) == (k < width and has_bit(word, index * width + k))
   }
-
-  unfold lane(word, width, index)
 }
 
 proof fn first_lane(word: u64, width: FieldWidth) {
   require width < 64
 
   claim word == lane(word, width, 0) + (Int(word >> width) << width)
-
-  unfold lane(word, width, 0)
 }
 
 proof fn later_lanes(word: u64, width: FieldWidth, index: Int) {
@@ -41,8 +37,6 @@ proof fn later_lanes(word: u64, width: FieldWidth, index: Int) {
   claim lane(word, width, index) == lane(word >> width, width, index - 1)
 
   lane_bits(word, width, index)
-  lane_bits(word >> width, width, index - 1)
-  fields.equal_by_bits(lane(word, width, index), lane(word >> width, width, index - 1))
 }
 
 proof fn rest_fits(number: Int, low: Int, rest: Int, width: FieldWidth, count: Int) {
@@ -72,6 +66,8 @@ pub proof fn no_carry(a: u64, b: u64, factor: Int, width: FieldWidth, count: Int
   }
 
   if count == 0 { return }
+
+  // Split each word into its first lane and the rest, which don't carry either.
   first_lane(a, width)
   first_lane(b, width)
   rest_fits(a, lane(a, width, 0), a >> width, width, count)
@@ -88,14 +84,6 @@ pub proof fn no_carry(a: u64, b: u64, factor: Int, width: FieldWidth, count: Int
   rest = (a >> width) + factor * (b >> width)
   rest_fits(total, low, rest, width, count)
   first_lane(u64(total), width)
-  prove lane(u64(total), width, 0) == low
-  prove every i in 1..count {
-    lane(u64(total), width, i) == lane(a, width, i) + factor * lane(b, width, i)
-  } by {
-    later_lanes(a, width, i)
-    later_lanes(b, width, i)
-    later_lanes(u64(total), width, i)
-  }
 }
 
 pub proof fn bitwise(a: u64, b: u64, width: FieldWidth, index: Int) {
@@ -114,10 +102,6 @@ pub proof fn halving(word: u64, width: FieldWidth, index: Int) {
 
   claim lane(word >> 1, width, index) == lane(word, width, index) >> 1
 
-  lane_bits(word, width, index)
-  lane_bits(word, width, index + 1)
-  lane_bits(word >> 1, width, index)
-  prove not has_bit(lane(word, width, index + 1), 0)
   fields.equal_by_bits(lane(word >> 1, width, index), lane(word, width, index) >> 1)
 }
 
@@ -125,20 +109,12 @@ pub proof fn top_bit(word: u64, width: FieldWidth, index: Int) {
   require 0 <= index
 
   claim lane(word >> (width - 1), width, index) & 1 == (lane(word, width, index) >> (width - 1)) & 1
-
-  lane_bits(word, width, index)
-  lane_bits(word >> (width - 1), width, index)
-  prove has_bit(lane(word >> (width - 1), width, index), 0)
-    == has_bit(lane(word, width, index), width - 1)
 }
 
 pub proof fn unused_lane(word: u64, width: FieldWidth, count: Int, index: Int) {
   require fits(word, width, count), index >= count
 
   claim lane(word, width, index) == 0
-
-  unfold lane(word, width, index)
-  prove index * width >= count * width
 }
 
 pub proof fn fits_fewer(word: u64, width: FieldWidth, fewer: Int, count: Int) {
@@ -149,8 +125,6 @@ pub proof fn fits_fewer(word: u64, width: FieldWidth, fewer: Int, count: Int) {
   claim fits(word, width, fewer)
 
   if fewer == count { return }
-  prove lane(word, width, count - 1) == 0
-  unfold lane(word, width, count - 1)
   empty_top(word, (count - 1) * width, width)
   fits_fewer(word, width, fewer, count - 1)
 }
@@ -174,11 +148,7 @@ pub proof fn appending(word: u64, field: u64, width: FieldWidth, count: Int) {
   claim every i in 0..count { lane(longer, width, i) == lane(word, width, i) }
 
   field_above(word, field, count * width, width)
-  unfold lane(longer, width, count)
   prove every i in 0..count { lane(longer, width, i) == lane(word, width, i) } by {
-    prove i * width + width <= count * width
-    lane_bits(word, width, i)
-    lane_bits(longer, width, i)
     fields.equal_by_bits(lane(longer, width, i), lane(word, width, i))
   }
 }
@@ -206,9 +176,5 @@ pub proof fn loaded_lane(words: [u64], first: Int, count: Int, width: FieldWidth
 
   claim lane(together, width, index) == alone
 
-  prove index * width + width <= count * width
-  fields.field_bits(words, first * width, count * width)
-  fields.field_bits(words, (first + index) * width, width)
-  lane_bits(together, width, index)
   fields.equal_by_bits(lane(together, width, index), alone)
 }

@@ -35,8 +35,6 @@ proof fn scaled_order(mantissa_bits: Int, low: Int, low_shift: Int, high: Int, h
   claim if (low_shift << mantissa_bits) + low < (high_shift << mantissa_bits) + high {
     (low + 1) << low_shift <= high << high_shift
   }
-
-  if low_shift < high_shift { prove 2 << low_shift <= 1 << high_shift }
 }
 
 pub proof fn values_rise(layout: Layout, low: u64, high: u64) {
@@ -45,8 +43,6 @@ pub proof fn values_rise(layout: Layout, low: u64, high: u64) {
   claim value_of(layout, low) <= value_of(layout, high)
   claim if low < high { value_of(layout, low) < value_of(layout, high) }
 
-  normal_form(layout, low)
-  normal_form(layout, high)
   scaled_order(
     layout.mantissa_bits,
     significand(layout, low),
@@ -122,10 +118,7 @@ proof fn rounding_is_fair(layout: Layout, count: u64, random: u64) {
 
   shift = (count >> (layout.mantissa_bits + 1)).bit_width()
   prove shift == layout.dropped_bits(count) by bits
-  count_form(layout.mantissa_bits, count)
-  below = (shift << layout.mantissa_bits) + (count >> shift)
   full = full_code(layout)
-  normal_form(layout, full)
   scaled_order(
     layout.mantissa_bits,
     significand(layout, full),
@@ -133,17 +126,9 @@ proof fn rounding_is_fair(layout: Layout, count: u64, random: u64) {
     count >> shift,
     shift,
   )
-  prove below < full
   value_of_normal(layout, count >> shift, shift)
   low_bits(count, shift)
   low_bits(random, shift)
-  prove layout.value_below(count) == (count >> shift) << shift
-  if random % (1 << shift) < count % (1 << shift) {
-    prove rounded(layout, count, random) == below + 1
-    prove layout.value_above(count) == layout.value_below(count) + (1 << shift)
-  } else {
-    prove rounded(layout, count, random) == below
-  }
 }
 
 proof fn one_step(layout: Layout, code: u64, count: u64, random: u64) {
@@ -167,10 +152,7 @@ proof fn one_step(layout: Layout, code: u64, count: u64, random: u64) {
     count >> shift,
     shift,
   )
-  low_bits(count, shift)
-  prove below == next
   value_of_normal(layout, count >> shift, shift)
-  prove count % (1 << shift) == 0
 }
 
 proof fn low_bits(number: u64, shift: Int) {
@@ -187,12 +169,9 @@ pub proof fn added_is_sum(layout: Layout, mine: u64, theirs: u64, random: u64) {
 
   claim is_sum(layout, code, mine, theirs)
 
-  normal_form(layout, mine)
-  normal_form(layout, theirs)
   count = value_of(layout, mine).saturating_add(value_of(layout, theirs))
   prove code == rounded(layout, count, random)
   rounding_laws(layout, theirs, count, random)
-  unfold is_sum(layout, code, mine, theirs)
 }
 
 proof fn values_need_no_rounding(layout: Layout, code: u64) {
@@ -223,15 +202,9 @@ pub proof fn codes_add_up(layout: Layout, mine: u64, theirs: u64) {
   claim is_sum(layout, u64(mine + theirs), mine, theirs)
 
   code = u64(mine + theirs)
-  small_counts_are_codes(layout, 0, 0)
-  if mine > 0 and theirs > 0 {
-    small_counts_are_codes(layout, mine, 0)
-    small_counts_are_codes(layout, theirs, 0)
-    small_counts_are_codes(layout, code, 0)
-  }
+  if mine > 0 and theirs > 0 { small_counts_are_codes(layout, code, 0) }
 
   values_need_no_rounding(layout, code)
-  unfold is_sum(layout, code, mine, theirs)
 }
 
 pub proof fn sums_keep_the_rules(layout: Layout, code: u64, mine: u64, theirs: u64) {
@@ -239,7 +212,6 @@ pub proof fn sums_keep_the_rules(layout: Layout, code: u64, mine: u64, theirs: u
 
   claim layout.may_add(value_of(layout, mine), value_of(layout, theirs), value_of(layout, code))
 
-  unfold is_sum(layout, code, mine, theirs)
   rounding_stays_close(layout, value_of(layout, mine) + value_of(layout, theirs))
   values_need_no_rounding(layout, mine)
 }
@@ -253,10 +225,6 @@ pub proof fn added_is_incremented(layout: Layout, code: u64, random: u64) {
   count = value_of(layout, code).saturating_add(1)
   prove added(layout, code, 1, random) == rounded(layout, count, random)
   if code < full_code(layout) { one_step(layout, code, count, random) }
-  if code < layout.exact_up_to() {
-    small_counts_are_codes(layout, code, random)
-    small_counts_are_codes(layout, count, random)
-  }
 }
 
 pub proof fn increments_keep_the_rules(layout: Layout, code: u64, before: u64, times: Int) {
@@ -267,7 +235,6 @@ pub proof fn increments_keep_the_rules(layout: Layout, code: u64, before: u64, t
   values_rise(layout, before, code)
   values_rise(layout, code, full_code(layout))
   around_the_threshold(layout, before)
-  around_the_threshold(layout, code)
 }
 
 proof fn around_the_threshold(layout: Layout, code: u64) {

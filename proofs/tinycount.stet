@@ -22,11 +22,7 @@ proof fn others_are_kept(
       code_in(after, layout, index) == code_in(before, layout, index)
     }
   } by {
-    prove index * width + width <= size * width
-    prove index * width + width <= first * width or index * width >= first * width + count * width
     fields.same_field(after, before, index * width, width)
-    unfold code_in(after, layout, index)
-    unfold code_in(before, layout, index)
   }
 }
 
@@ -40,14 +36,12 @@ proof fn group_laws(words: [u64], layout: Layout, first: Size, count: Int) {
   claim groups.is_group(layout, group)
   claim every i in 0..count { lane(layout, group, i) == code_in(words, layout, first + i) } by {
     lane_laws.loaded_lane(words, first, count, width, i)
-    unfold code_in(words, layout, first + i)
   }
 
   claim every i in count..lane_count(layout) { lane(layout, group, i) == 0 } by {
     lane_laws.unused_lane(group, width, count, i)
   }
 
-  prove count * width <= lane_count(layout) * width <= 64
   fields.field_bits(words, first * width, count * width)
 }
 
@@ -90,5 +84,4 @@ proof fn halving_laws(layout: Layout, code: u64, random: u64, keeps_full: Bool) 
   claim is_halved(layout, half, code, keeps_full)
 
   layouts.halving_halves_the_value(layout, code, random)
-  unfold is_halved(layout, half, code, keeps_full)
 }
