@@ -90,10 +90,21 @@ pub proof fn bitwise(a: u64, b: u64, width: FieldWidth, index: Int) {
   spec x = lane(a, width, index)
   spec y = lane(b, width, index)
 
-  claim lane(a & b, width, index) == x & y by bits
-  claim lane(a & ~b, width, index) == x & ~y by bits
-  claim lane(a | b, width, index) == x | y by bits
-  claim lane(a ^ b, width, index) == x ^ y by bits
+  claim lane(a & b, width, index) == x & y by {
+    fields.equal_by_bits(lane(a & b, width, index), x & y)
+  }
+
+  claim lane(a & ~b, width, index) == x & ~y by {
+    fields.equal_by_bits(lane(a & ~b, width, index), x & ~y)
+  }
+
+  claim lane(a | b, width, index) == x | y by {
+    fields.equal_by_bits(lane(a | b, width, index), x | y)
+  }
+
+  claim lane(a ^ b, width, index) == x ^ y by {
+    fields.equal_by_bits(lane(a ^ b, width, index), x ^ y)
+  }
 }
 
 // Shifting a word right shifts a lane right, if the bits that come from the next lane are 0.

@@ -102,10 +102,12 @@ proof fn value_of_normal(layout: Layout, digits: u64, shift: Int) {
 
   require is_normal(layout.mantissa_bits, digits, shift), code <= full_code(layout)
 
-  claim value_of(layout, u64(code)) == digits << shift by bits
-  claim if code < full_code(layout) {
-    value_of(layout, u64(code + 1)) == (digits + 1) << shift
-  } by bits
+  claim value_of(layout, u64(code)) == digits << shift
+  claim if code < full_code(layout) { value_of(layout, u64(code + 1)) == (digits + 1) << shift }
+
+  prove gap_bits(layout, u64(code)) == shift
+  prove gap_bits(layout, u64(code + 1))
+    == if digits + 1 < 2 << layout.mantissa_bits { shift } else { shift + 1 }
 }
 
 proof fn rounding_is_fair(layout: Layout, count: u64, random: u64) {
