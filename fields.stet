@@ -13,8 +13,7 @@ pub spec fn is_set(words: [u64], position: Int) -> Bool {
 
 // Returns the field that begins at bit `start`.
 pub inline fn load(words: [u64], start: Int, width: FieldWidth) -> u64 {
-  require start >= 0
-  proved require start + width <= 64 * words.size
+  require start >= 0, start + width <= 64 * words.size
 
   at = start / 64
   offset = start % 64
@@ -25,12 +24,13 @@ pub inline fn load(words: [u64], start: Int, width: FieldWidth) -> u64 {
 
 // Overwrites the field that begins at bit `start`.
 pub inline fn store(edit words: [u64], start: Int, width: FieldWidth, field: u64) {
-  require start >= 0, field <= low_mask(width)
-  proved require start + width <= 64 * words.size
+  require start >= 0, start + width <= 64 * words.size
 
-  claim load(words, start, width) == field
-  claim every position in 0..64 * words.size {
-    start <= position < start + width or is_set(words, position) == is_set(old words, position)
+  claim if field <= low_mask(width) { load(words, start, width) == field }
+  claim if field <= low_mask(width) {
+    every position in 0..64 * words.size {
+      start <= position < start + width or is_set(words, position) == is_set(old words, position)
+    }
   }
 
   at = start / 64
@@ -43,5 +43,5 @@ pub inline fn store(edit words: [u64], start: Int, width: FieldWidth, field: u64
     words[at + 1] = (words[at + 1] & ~(mask >> stored)) | (field >> stored)
   }
 
-  proof reads_back(words, start, width, field)
+  proof if field <= low_mask(width) { reads_back(words, start, width, field) }
 }

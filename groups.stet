@@ -1,5 +1,8 @@
 // Work on a group of counters at once. A group is as many neighboring counters as fit in a u64, and
 // each one's place in it is a lane.
+//
+// A carry out of a lane is as bad as one out of the word, and an overflow guard only sees the
+// second. So the arithmetic on whole groups wraps, and the claims prove each lane's result.
 import ./fields { low_mask }
 import ./layouts { Layout, added, full_code, value_of }
 import ./proofs/lane_laws
@@ -51,84 +54,59 @@ pub fn group_width(layout: Layout) -> fields.FieldWidth { 64 - 64 % layout.width
 
 // Adds two groups, lane by lane.
 pub inline fn Lanes.merged(self, mine: u64, theirs: u64, random: fn() -> u64) -> u64 {
-  proved require has_valid_codes(@layout, mine) and has_valid_codes(@layout, theirs)
+  spec are_valid = has_valid_codes(@layout, mine) and has_valid_codes(@layout, theirs)
 
-  claim is_group(@layout, result)
-  claim has_sums(@layout, result, mine, theirs, lane_count(@layout))
+  claim if are_valid {
+    is_group(@layout, result) and has_sums(@layout, result, mine, theirs, lane_count(@layout))
+  }
 
-  if @plain_sum(mine, theirs) is some(plain) { return plain }
+  // Most tallies are empty or small, and then their codes add up with no rounding and no carry.
+  proof low_masks(self, @layout.mantissa_bits)
+  mantissas = (@ones <<% @layout.mantissa_bits) -% @ones
+  if mine == 0 or theirs == 0 or (mine | theirs) & ~mantissas == 0 {
+    proof if are_valid { shortcut_laws(@layout, mine, theirs, mantissas) }
+    return mine +% theirs
+  }
 
+  mask = low_mask(@layout.width())
   var sums = u64(0)
   for index in 0..lane_count(@layout) {
     // The lanes below this one have their sums, and the rest are still empty.
-    invariant has_sums(@layout, sums, mine, theirs, index)
-      and lane_laws.fits(sums, @layout.width(), index)
+    invariant if are_valid {
+      has_sums(@layout, sums, mine, theirs, index) and lane_laws.fits(sums, @layout.width(), index)
+    }
 
-    sums = with_next_sum(@layout, sums, mine, theirs, index, random())
+    shift = index * @layout.width()
+    draw = random()
+    proof if are_valid { next_sum_laws(@layout, sums, mine, theirs, index, draw) }
+    amount = value_of(@layout, (theirs >> shift) & mask)
+    sums |= added(@layout, (mine >> shift) & mask, amount, draw) <<% shift
   }
 
   sums
 }
 
-// Most tallies are empty or small, and then their codes add up with no rounding and no carry.
-fn Lanes.plain_sum(self, mine: u64, theirs: u64) -> u64? {
-  proved require has_valid_codes(@layout, mine) and has_valid_codes(@layout, theirs)
-
-  claim if result is some(sums) {
-    is_group(@layout, sums) and has_sums(@layout, sums, mine, theirs, lane_count(@layout))
-  }
-
-  proof low_masks(self, @layout.mantissa_bits)
-  mantissas = (@ones << @layout.mantissa_bits) - @ones
-  if mine != 0 and theirs != 0 and (mine | theirs) & ~mantissas != 0 { return none }
-  proof shortcut_laws(@layout, mine, theirs, mantissas)
-  mine + theirs
-}
-
-// Puts the sum of one lane above those of the lanes before it.
-fn with_next_sum(
-  layout: Layout,
-  sums: u64,
-  mine: u64,
-  theirs: u64,
-  index: Int,
-  random: u64,
-) -> u64 {
-  proved require has_valid_codes(layout, mine) and has_valid_codes(layout, theirs)
-  proved require 0 <= index < lane_count(layout) and lane_laws.fits(sums, layout.width(), index)
-  proved require has_sums(layout, sums, mine, theirs, index)
-
-  claim lane_laws.fits(result, layout.width(), index + 1)
-  claim has_sums(layout, result, mine, theirs, index + 1)
-
-  proof next_sum_laws(layout, sums, mine, theirs, index, random)
-  mask = low_mask(layout.width())
-  shift = index * layout.width()
-  amount = value_of(layout, (theirs >> shift) & mask)
-  sums | (added(layout, (mine >> shift) & mask, amount, random) << shift)
-}
-
 // Halves the value in every lane. Each lane has a bit of `random` to itself.
 pub inline fn Lanes.halved(self, group: u64, random: u64) -> u64 {
-  proved require is_group(@layout, group)
-
-  claim is_group(@layout, result)
-  claim every i in 0..lane_count(@layout) {
-    lane(@layout, result, i)
-      == layouts.halved(@layout, lane(@layout, group, i), lane(@layout, random, i))
+  claim if is_group(@layout, group) { is_group(@layout, result) }
+  claim if is_group(@layout, group) {
+    every i in 0..lane_count(@layout) {
+      lane(@layout, result, i)
+        == layouts.halved(@layout, lane(@layout, group, i), lane(@layout, random, i))
+    }
   }
 
   // From exponent 2 up, lowering the exponent by one halves the value exactly.
   proof high_bits_laws(self, group)
-  is_large = @nonzero(group & ~(@ones * low_mask(@layout.mantissa_bits + 1)))
+  is_large = @nonzero(group & ~(@ones *% low_mask(@layout.mantissa_bits + 1)))
   large_lanes = @whole_lanes(is_large)
   large = group & large_lanes
-  proof large_halves_laws(@layout, group, is_large, large_lanes)
-  large_halves = large - (is_large << @layout.mantissa_bits)
+  proof if is_group(@layout, group) { large_halves_laws(@layout, group, is_large, large_lanes) }
+  large_halves = large -% (is_large <<% @layout.mantissa_bits)
 
   // Below that, a code is its own value, and an odd one is rounded by the toss of a coin.
   small = group - large
-  proof small_halves_laws(self, small, random)
+  proof if is_group(@layout, group) { small_halves_laws(self, small, random) }
   small_halves = ((small & ~@ones) >> 1) + (small & @ones & random)
   proof bitwise(@layout, large_halves, small_halves)
   large_halves | small_halves
@@ -136,21 +114,17 @@ pub inline fn Lanes.halved(self, group: u64, random: u64) -> u64 {
 
 // The same, but a full counter stays as it is.
 pub inline fn Lanes.halved_unless_full(self, group: u64, random: u64) -> u64 {
-  proved require is_group(@layout, group)
-
-  claim is_group(@layout, result)
-  claim every i in 0..lane_count(@layout) {
-    code = lane(@layout, group, i)
-    lane(@layout, result, i)
-      == if code == full_code(@layout) {
-        code
-      } else {
-        layouts.halved(@layout, code, lane(@layout, random, i))
-      }
+  claim if is_group(@layout, group) { is_group(@layout, result) }
+  claim if is_group(@layout, group) {
+    every i in 0..lane_count(@layout) {
+      code = lane(@layout, group, i)
+      half = layouts.halved(@layout, code, lane(@layout, random, i))
+      lane(@layout, result, i) == if code == full_code(@layout) { code } else { half }
+    }
   }
 
   full = @full(group)
-  proof selecting(@layout, group, full)
+  proof if is_group(@layout, group) { selecting(@layout, group, full) }
   halves = @halved(group & ~full, random)
   proof bitwise(@layout, group & full, halves)
   (group & full) | halves
@@ -158,15 +132,13 @@ pub inline fn Lanes.halved_unless_full(self, group: u64, random: u64) -> u64 {
 
 // All the bits of the lanes that hold a full counter.
 inline fn Lanes.full(self, group: u64) -> u64 {
-  proved require is_group(@layout, group)
-
   claim every i in 0..lane_count(@layout) {
     lane(@layout, result, i)
       == if lane(@layout, group, i) == full_code(@layout) { low_mask(@layout.width()) } else { 0 }
   }
 
   proof comparing(self, group, full_code(@layout))
-  has_room = @nonzero(group ^ (@ones * full_code(@layout)))
+  has_room = @nonzero(group ^ (@ones *% full_code(@layout)))
   proof bitwise(@layout, @ones, has_room)
   @whole_lanes(@ones & ~has_room)
 }
@@ -181,8 +153,8 @@ inline fn Lanes.nonzero(self, group: u64) -> u64 {
 
   proof nonzero_laws(self, group)
   top = @layout.width() - 1
-  below_top = (@ones << top) - @ones
-  ((((group & below_top) + below_top) | group) >> top) & @ones
+  below_top = (@ones <<% top) -% @ones
+  ((((group & below_top) +% below_top) | group) >> top) & @ones
 }
 
 // Copies each lane's lowest bit to all of its bits.
@@ -196,5 +168,5 @@ inline fn Lanes.whole_lanes(self, lowest_bits: u64) -> u64 {
   }
 
   proof scaling(@layout, lowest_bits, low_mask(@layout.width()))
-  lowest_bits * low_mask(@layout.width())
+  lowest_bits *% low_mask(@layout.width())
 }

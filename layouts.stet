@@ -178,15 +178,15 @@ pub fn full_code(layout: Layout) -> u64 {
 }
 
 // The gap from this code's value to the next is 2 to the power of the result.
-inline fn gap_bits(layout: Layout, code: u64) -> Int {
-  Int(max(code >> layout.mantissa_bits, 1) - 1)
+fn gap_bits(layout: Layout, code: u64) -> Int {
+  exponent = (code >> layout.mantissa_bits) % (1 << max_exponent_bits)
+  Int(max(exponent, 1) - 1)
 }
 
 pub fn value_of(layout: Layout, code: u64) -> u64 {
-  proved require code <= full_code(layout)
-
+  // A valid code's value always fits, as `normal_form` proves.
   shift = gap_bits(layout, code)
-  (code - (u64(shift) << layout.mantissa_bits)) << shift
+  (code - (u64(shift) << layout.mantissa_bits)) <<% shift
 }
 
 // Returns the code of the value just below or just above a count, or the full code if the count is
@@ -203,10 +203,11 @@ fn rounded(layout: Layout, count: u64, random: u64) -> u64 {
 pub fn added(layout: Layout, code: u64, amount: u64, random: u64) -> u64 {
   spec sum = value_of(layout, code) + amount
 
-  proved require code <= full_code(layout)
-
   claim result <= full_code(layout)
-  claim result >= code and value_of(layout, result) >= value_of(layout, code)
+  claim if code <= full_code(layout) {
+    result >= code and value_of(layout, result) >= value_of(layout, code)
+  }
+
   claim if sum <= layout.exact_up_to() { value_of(layout, result) == sum }
   claim if sum >= layout.maximum() { result == full_code(layout) }
   claim value_of(layout, result) == layout.fair_rounding(sum, random)
@@ -263,6 +264,14 @@ pub proof fn halving_halves_the_value(layout: Layout, code: u64, random: u64) {
   require code <= full_code(layout)
 
   claim halved(layout, code, random) <= code
-  claim value_of(layout, halved(layout, code, random))
-    == (value_of(layout, code) + random % 2) / 2 by bits
+  claim value_of(layout, halved(layout, code, random)) == (value_of(layout, code) + random % 2) / 2
+
+  normal_form(layout, code)
+  digits = u64(significand(layout, code))
+  if code < 2 << layout.mantissa_bits {
+    small_counts_are_codes(layout, code, random)
+    small_counts_are_codes(layout, halved(layout, code, random), random)
+  } else {
+    value_of_normal(layout, digits, gap_bits(layout, code) - 1)
+  }
 }

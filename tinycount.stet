@@ -10,6 +10,8 @@
 
 pub module
 
+// No guard may need a claim for its proof, and no `pub` function in any module may have a `proved
+// require`. Each user's release would have to prove those again. test/as_a_user.sh checks this.
 must only panic explicitly
 
 import ./fields
@@ -65,7 +67,7 @@ pub type Counters {
   // The most variance that halving odd values may have left in any one counter. It's 0 only if
   // neither this array nor any that was merged into it has been halved.
   halving_variance: F64 = 0.0,
-}
+} where size * layout.width() <= 64 * words.size
   claim @words.size == (@size * @layout.width()).ceil_div(64)
   claim every index in 0..@size { code_in(@words, @layout, index) <= full_code(@layout) }
   claim @halving_variance == 0.0 or @halving_variance >= 0.25
@@ -406,6 +408,7 @@ inline fn Counters.set_group(edit self, first: Size, group: u64) {
 
   count = @group_size(first)
   proof lane_laws.fits_fewer(group, @layout.width(), count, lane_count(@layout))
+  proof fields.mask_is_largest_field(count * @layout.width())
   fields.store(edit @words, first * @layout.width(), count * @layout.width(), group)
   proof group_laws(@words, @layout, first, count)
   proof others_are_kept(@words, old @words, @layout, @size, first, count)

@@ -40,3 +40,5 @@ proof fn reads_back(words: [u64], start: Int, width: FieldWidth, field: u64) {
   no_high_bits(field, width)
   equal_by_bits(load(words, start, width), field)
 }
+
+pub proof fn mask_is_largest_field(width: FieldWidth) { claim low_mask(width) == (1 << width) - 1 }

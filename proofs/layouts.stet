@@ -106,6 +106,7 @@ proof fn value_of_normal(layout: Layout, digits: u64, shift: Int) {
   claim if code < full_code(layout) { value_of(layout, u64(code + 1)) == (digits + 1) << shift }
 
   prove gap_bits(layout, u64(code)) == shift
+  if code == full_code(layout) { return }
   prove gap_bits(layout, u64(code + 1))
     == if digits + 1 < 2 << layout.mantissa_bits { shift } else { shift + 1 }
 }
@@ -252,4 +253,15 @@ proof fn around_the_threshold(layout: Layout, code: u64) {
 
   small_counts_are_codes(layout, min(code, threshold), 0)
   if code > threshold { values_rise(layout, threshold, code) }
+}
+
+pub proof fn sum_of_nothing(layout: Layout, code: u64, mine: u64, theirs: u64) {
+  require is_sum(layout, code, mine, theirs)
+
+  claim code <= full_code(layout)
+  claim if mine == 0 and theirs == 0 { code == 0 }
+
+  sums_keep_the_rules(layout, code, mine, theirs)
+  around_the_threshold(layout, 0)
+  around_the_threshold(layout, code)
 }

@@ -52,7 +52,7 @@ proof fn sums_laws(layout: Layout, sums: u64, mine: u64, theirs: u64) {
     lane(layout, sums, i) <= full_code(layout)
       and (lane(layout, sums, i) == 0 or lane(layout, mine, i) > 0 or lane(layout, theirs, i) > 0)
   } by {
-    unfold layouts.is_sum(
+    layouts.sum_of_nothing(
       layout,
       lane(layout, sums, i),
       lane(layout, mine, i),
