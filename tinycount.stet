@@ -372,7 +372,6 @@ inline fn Counters.set_code(edit self, index: Size, code: u64) {
   claim every other in 0..@size { other == index or @code(other) == (old self).code(other) }
 
   fields.store(edit @words, index * @layout.width(), @layout.width(), code)
-  proof unfold code_in(@words, @layout, index)
   proof others_are_kept(@words, old @words, @layout, @size, index, 1)
 }
 
@@ -412,7 +411,4 @@ inline fn Counters.set_group(edit self, first: Size, group: u64) {
   fields.store(edit @words, first * @layout.width(), count * @layout.width(), group)
   proof group_laws(@words, @layout, first, count)
   proof others_are_kept(@words, old @words, @layout, @size, first, count)
-  prove every index in first..first + count {
-    code_in(@words, @layout, index) == lane(@layout, group, index - first)
-  }
 }

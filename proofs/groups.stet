@@ -179,8 +179,6 @@ proof fn nonzero_laws(lanes: Lanes, group: u64) {
   }
 }
 
-proof fn xor_compares(a: u64, b: u64) { claim (a ^ b == 0) == (a == b) by bits }
-
 proof fn comparing(lanes: Lanes, group: u64, code: u64) {
   spec layout = lanes.layout
   spec copies = lanes.ones * code
@@ -190,8 +188,6 @@ proof fn comparing(lanes: Lanes, group: u64, code: u64) {
   claim is_group(layout, copies)
   claim every i in 0..lane_count(layout) {
     (lane(layout, group ^ u64(copies), i) == 0) == (lane(layout, group, i) == code)
-  } by {
-    xor_compares(lane(layout, group, i), code)
   }
 
   copying(lanes, code)

@@ -261,7 +261,5 @@ pub proof fn sum_of_nothing(layout: Layout, code: u64, mine: u64, theirs: u64) {
   claim code <= full_code(layout)
   claim if mine == 0 and theirs == 0 { code == 0 }
 
-  sums_keep_the_rules(layout, code, mine, theirs)
-  around_the_threshold(layout, 0)
   around_the_threshold(layout, code)
 }
