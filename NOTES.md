@@ -1,7 +1,7 @@
 # Notes
 
 ## Open questions about the spec
-- **Does halving lower a full counter?** SPEC.md says that a full counter stays at its maximum, and half of an unknown count is still unknown, so `halve` leaves it full. A cache that ages its counts wants the opposite, and gets it from `halve_lossy`.
+- **Does halving lower a full counter?** SPEC.md says that a full counter stays at its maximum, and half of an unknown count is still unknown, so `halve` leaves it full. A cache that ages its counts wants the opposite, and gets it from `halve_lossy`. Such a counter keeps no sign of what it missed while it was full, so rules 6 and 7 can only count from the maximum.
 - **What does "relative error" measure?** We take it as the standard deviation over the true count, at its worst for any mix of additions and merges. It isn't a limit on each estimate, which no such counter can give.
 - **Which "bit width" must a layout fit?** The caller's `max_bits`, which is 8 ("a byte or less") unless they ask for another, up to 32.
 - **Should the range have headroom?** We add none. The layout's maximum is at least the range, so a count near the maximum may fill its counter early.
@@ -21,3 +21,4 @@
 - A count that lands exactly on the maximum is full.
 - Once an array has been halved, or has had a halved one merged into it, none of its spreads is 0, even for a counter that's empty or was reset. Counters have no room to remember their own history.
 - An estimate's text rounds its spread up to a whole number.
+- `increment_all` panics when it reaches an index that's out of range, having counted the ones before it.

@@ -52,17 +52,31 @@ bench/main.stet times 300 million one-byte counters (300 MB). On one core of a v
 
 | `add` in order | `add` at random | `increment_all` at random | `get` in order | `merge`, per counter | `halve`, per counter |
 |-:|-:|-:|-:|-:|-:|
-| 10 ns | 90 ns | 17 ns | 2 ns | 6 ns | 1 ns |
+| 10 ns | 90 ns | 17 ns | 2 ns | 5 ns | 1 ns |
 
 ## What's proved
-These hold for every layout and random number, in calls that return.
-- New counters are 0, and `add` is exact while the sum is within `exact_up_to()`.
-- `add` never lowers an estimate.
-- `add` and `reset` change no other counter.
-- `add` fills a counter whose sum reaches the maximum, and leaves a full one full. A counter says that it's full exactly when it's at the maximum.
+These hold for every layout, size and sequence of random numbers, in calls that return.
+- New counters are 0. `add`, `increment_all` and `merge` are exact while the sum is within `exact_up_to()`, and never lower an estimate.
+- Past that threshold, and short of the maximum, `add` and `merge` give one of the two values on either side of the sum, within one part in 2^`mantissa_bits` of it. `add` goes up just when its random number, modulo the gap between those values, is less than the sum's distance from the lower one. Each increment of `increment_all` goes no further than the next value.
+- `add` and `reset` change no other counter, `increment_all` changes only those that it's given, and `merge` leaves a counter alone where the other array has 0.
+- `add` and `merge` fill a counter whose sum reaches the maximum. They, `increment_all` and `halve` leave a full one full. A counter says that it's full exactly when it's at the maximum, and its spread is then infinite.
+- `halve` halves every estimate that isn't full, and `halve_lossy` every estimate, rounding an odd one up or down.
+- `merge` is refused exactly when the size or the layout differs, and then nothing changes, not even a spread.
+- An estimate below 2^63 has a spread of 0 only if its count is exact. No spread in that range is 0 after a halving, or after merging with a halved array.
 - A chosen layout fits `max_bits`, its stated maximum and error meet the request, and no narrower layout's do. A valid request is refused only if no layout that fits meets it.
+- None of the package's own indexing or arithmetic can panic. That leaves out running out of memory.
+
+The claims are in tinycount.stet and layouts.stet. A call that takes a generator is proved for one that plays back any list of numbers (proved.stet), and not again for yours.
+
+## What's checked at run time
+That your indexes are in range. `increment_all` checks each as it reaches it, which is the one `panic` that `stet add` reports.
 
 ## What's only tested
-- `merge` and both halvings are compared with a plain model in all 177 layouts, which covers their neighbors and full counters. So is the rounding in `add`, and `increment_all` is compared with `add`.
-- That estimates are unbiased, and that the stated error and the spread cover the real error, is tested by summing over all outcomes of small steps, and on samples of 4,000 counters.
-- That valid calls don't panic. Indexes and arithmetic that aren't proved safe are checked at run time.
+- That `maximum()` and `exact_up_to()` are the right numbers for a layout, since the proofs take them as stated. They're compared with a plain model in all 177 layouts.
+- Which way `merge`, `increment_all` and the halvings round. `merge` and the halvings are compared with the model in all layouts, `increment_all` with `add`, and generated sequences of all the calls with the model in five layouts.
+- That each counter is rounded independently of the others.
+- That estimates are unbiased, and that the stated error and the spread cover the real error. That's tested by summing over all outcomes of small steps, and on samples of 4,000 counters.
+- The spread of an estimate from 2^63 up.
+- That every call panics on an index that's out of range, and that `increment_all` doesn't on a valid one.
+- That the most accurate of equally narrow layouts is chosen, and the reason that a refusal gives.
+- That another project can add the package and be released (test/as_a_user.sh).

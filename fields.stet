@@ -22,7 +22,7 @@ pub inline fn load(words: [u64], start: Int, width: FieldWidth) -> u64 {
   field & low_mask(width)
 }
 
-// Overwrites the field that begins at bit `start`.
+// Overwrites the field that begins at bit `start`. The new one has to fit its width.
 pub inline fn store(edit words: [u64], start: Int, width: FieldWidth, field: u64) {
   require start >= 0, start + width <= 64 * words.size
 

@@ -110,8 +110,8 @@ pub fn Counters.is_full(self, index: Int) -> Bool {
   @code(index) == full_code(@layout)
 }
 
-// Whether a counter has never been rounded. Each method that edits counters claims when that can
-// still be so, and `estimate` that only such a counter has a spread of 0.
+// Whether a counter is known never to have been rounded. The claims of the methods that edit
+// counters show when that's still so, and `estimate`'s that only such a counter has a spread of 0.
 pub spec fn Counters.is_exact(self, index: Int) -> Bool {
   0 <= index < @size and @halving_variance == 0.0 and @get(index) < @layout.exact_up_to()
 }
