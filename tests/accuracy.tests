@@ -116,3 +116,11 @@ test "many halved shards are unbiased, and within their spread" {
   expect summary.is_unbiased()
   expect 0.0 < summary.error <= summary.spread
 }
+
+// The error peaks at a third past each power of two.
+test "a byte counts within 23%, so a request for that isn't refused" {
+  var rng = random.new(13), counters = sample(3)
+  add_to_all(edit counters, 1, 683, edit rng)
+  expect summarize(counters, 683.0).error <= 683.0 * 0.23
+  expect Layout.choose(4_000_000_000, 0.23) == counters.layout
+}
