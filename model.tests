@@ -31,6 +31,33 @@ pub fn halved(value: u64, goes_up: Bool) -> u64 {
   if goes_up { value.ceil_div(2) } else { value / 2 }
 }
 
+// The variance that counting by ones builds up on the way to a count. An increment in a gap adds
+// one less than the gap.
+pub fn variance(layout: Layout, count: u64) -> F64 {
+  var sum = 0.0, start: i128 = 1
+  while start < count {
+    sum += F64(min(2 * start, count) - start) * F64(gap_at(layout, start) - 1)
+    start *= 2
+  }
+
+  sum
+}
+
+// Values from all over a layout's range, up to 16 from each power of two to the next.
+pub fn sample_values(layout: Layout) -> List<u64> {
+  var found = List<u64>(), value: i128 = 1
+  last = maximum(layout)
+  while value < last {
+    found.push(u64(value))
+    value += max(
+      gap_at(layout, value),
+      gap_at(Layout { exponent_bits: 6, mantissa_bits: 4 }, value),
+    )
+  }
+
+  found + [last]
+}
+
 pub fn all_layouts() -> List<Layout> {
   var found = List<Layout>()
   for exponent_bits in 1..=6 {
