@@ -2,7 +2,7 @@
 
 ## Open questions about the spec
 - **Does halving lower a full counter?** SPEC.md says that a full counter stays at its maximum, and half of an unknown count is still unknown, so `halve` leaves it full. A cache that ages its counts wants the opposite, and gets it from `halve_lossy`. Such a counter keeps no sign of what it missed while it was full, so rules 6 and 7 can only count from the maximum.
-- **What does "relative error" measure?** We take it as the standard deviation over the true count, at its worst for any mix of additions and merges. It isn't a limit on each estimate, which no such counter can give.
+- **What does "relative error" measure?** We take it as the standard deviation over the true count, at its worst for any mix of additions and merges. It isn't a limit on each estimate, which no such counter can give. A layout states a bound on it, and a request just under that bound is refused. The bound is within 5% of the real error, except in layouts with 2 or 3 exponent bits, where it leaves room for what halving adds, and takes no credit for counters that fill. There 2 + 6 states 6.6% for a real 5.9%, and 2 + 1, the loosest, 40% for 27%.
 - **Which "bit width" must a layout fit?** The caller's `max_bits`, which is 8 ("a byte or less") unless they ask for another, up to 32.
 - **Should the range have headroom?** We add none. The layout's maximum is at least the range, so a count near the maximum may fill its counter early.
 
@@ -11,7 +11,7 @@
 2. Adding or merging never lowers an estimate.
 3. Changing one counter never disturbs another.
 4. A full counter stays at its maximum and says so, until I reset it or call `halve_lossy`.
-5. The layout I get has the range and accuracy I asked for, within my bit width. I'm refused only if no layout has.
+5. The layout I get has the range and accuracy I asked for, within my bit width. I'm refused only if no layout's maximum and stated error meet my request.
 6. Short of the maximum, estimates are right on average, after any additions, merges and halvings.
 7. The spread doesn't understate the error on average, and is 0 only for an exact count.
 

@@ -39,11 +39,11 @@ An index that's out of range panics.
 ## Range and accuracy
 | Bits | Exponent + mantissa | Exact up to | Maximum | Relative error |
 |-:|-|-:|-:|-:|
-| 5 | 5 + 0 | 2 | 1.07 billion | 71% |
-| 6 | 5 + 1 | 4 | 3.2 billion | 50% |
-| 8 | 5 + 3 | 16 | 16 billion | 25% |
-| 8 | 4 + 4 | 32 | 507,904 | 18% |
-| 16 | 5 + 11 | 4,096 | 4.39 trillion | 1.6% |
+| 5 | 5 + 0 | 2 | 1.07 billion | 70.8% |
+| 6 | 5 + 1 | 4 | 3.2 billion | 48.1% |
+| 8 | 5 + 3 | 16 | 16 billion | 22.2% |
+| 8 | 4 + 4 | 32 | 507,904 | 15.5% |
+| 16 | 5 + 11 | 4,096 | 4.39 trillion | 1.4% |
 
 The relative error bounds the standard deviation, so one estimate can be further off. Halving odd counts adds a little to it, which the spread includes. Estimates are right on average, except that counts near the maximum come out low, since some of their counters fill early. If that matters, ask for a few times your largest count.
 

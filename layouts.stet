@@ -100,16 +100,19 @@ pub fn Layout.maximum(self) -> u64 { value_of(self, full_code(self)) }
 // Counts up to and including this threshold are exact.
 pub fn Layout.exact_up_to(self) -> u64 { min(u64(2) << @mantissa_bits, full_code(self)) }
 
-// The most that an estimate's standard deviation can be, as a fraction of the true count, after any
-// additions and merges.
+// A bound on an estimate's standard deviation, as a fraction of the true count, after any additions
+// and merges.
 pub fn Layout.relative_error(self) -> F64 {
-  // With one exponent bit, the counter is a plain integer.
-  if @exponent_bits == 1 { return 0.0 }
+  // With M mantissas, the squares of the gaps below a value v add up to at most 3v²/8M, which they
+  // reach a third past a power of two. If every value is a power of two, they add up to v²/3.
+  squared_gaps = if @mantissa_bits == 0 { 1.0 / 3.0 } else { 3.0 / F64(8 << @mantissa_bits) }
 
-  // With M mantissas, rounding a count that's r past the value v adds at most r·v/M to the
-  // variance, while the count's square grows by at least 2·r·v. So the variance stays within
-  // count²/2M.
-  (1.0 / F64(2 << @mantissa_bits)).sqrt()
+  // Each gap adds at most gap² - gap to the variance, so a plain integer has none.
+  widest_gap = F64(u64(1) << gap_bits(self, full_code(self) - 1))
+  share = squared_gaps * (1.0 - 1.0 / widest_gap)
+
+  // That's a share of v², whose mean is the true count's square plus the variance.
+  (share / (1.0 - share)).sqrt()
 }
 
 // The values on either side of a count are 2 to the power of the result apart, since a value has

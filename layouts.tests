@@ -61,7 +61,7 @@ test "the narrowest layout is chosen" {
   expect Layout.choose(4_000_000_000, 0.25) == byte
   expect Layout.choose(1_000_000_000, 0.75) == Layout { exponent_bits: 5, mantissa_bits: 0 }
   expect Layout.choose(100_000, 0.18) == Layout { exponent_bits: 4, mantissa_bits: 4 }
-  expect Layout.choose(4_000_000_000, 0.01, max_bits: 32).width() == 18
+  expect Layout.choose(4_000_000_000, 0.01, max_bits: 32).width() == 17
   expect Layout.choose(0, F64.infinity()).width() == 1
 }
 
@@ -73,7 +73,8 @@ test "a small range gets a plain integer, if that's as narrow" {
 test "a range or an accuracy that's just too much is refused, with the width that it needs" {
   expect Layout.choose(16_106_127_360, 0.25) == byte
   expect Layout.choose(16_106_127_361, 0.25) fails :needs_bits(9)
-  expect Layout.choose(4_000_000_000, 0.2499) fails :needs_bits(9)
+  expect Layout.choose(4_000_000_000, 0.2218) == byte
+  expect Layout.choose(4_000_000_000, 0.2217) fails :needs_bits(9)
   expect Layout.choose(4_000_000_000, 0.25, max_bits: 7) fails :needs_bits(8)
   expect Layout.choose(256, 0.0) fails :needs_bits(9)
 }
@@ -104,21 +105,51 @@ test "choosing matches a search of all layouts" (
   }
 }
 
-// This is the step of the induction behind relative_error, with an exact sum over all outcomes.
-test "an addition's variance is within its share of the stated error" {
+// These three tests are the induction behind relative_error. No addition or merge leaves more
+// variance than the mean of `model.variance`, and that's within its share of each value's square.
+test "an addition leaves no more variance than counting by ones, over all its outcomes" {
   layout = Layout { exponent_bits: 5, mantissa_bits: each(0..4) }
   for start in u64(0)..40 {
     code = added(layout, 0, start, u64.max_value())
-    before = F64(value_of(layout, code))
+    before = value_of(layout, code)
     for amount in u64(0)..24 {
-      after = before + F64(amount)
-      var variance = 0.0
+      var variance = model.variance(layout, before), allowed = 0.0
       for draw in u64(0)..32 {
-        variance += (F64(value_of(layout, added(layout, code, amount, draw))) - after).powi(2)
-          / 32.0
+        after = value_of(layout, added(layout, code, amount, draw))
+        variance += (F64(after) - F64(before + amount)).powi(2) / 32.0
+        allowed += model.variance(layout, after) / 32.0
       }
 
-      expect variance <= layout.relative_error().powi(2) * (after * after - before * before)
+      expect variance <= allowed
+    }
+  }
+}
+
+test "a merge leaves no more variance than counting by ones, in every layout" {
+  var rng = random.new(14)
+  for layout in model.all_layouts() {
+    for _ in 0..100 {
+      code = rng.next() % full_code(layout)
+      mine = value_of(layout, code)
+      theirs = model.added(layout, 0, (rng.next() % (mine + 1)) >> rng.below(8), 0)
+      below = value_of(layout, added(layout, code, theirs, u64.max_value()))
+      above = value_of(layout, added(layout, code, theirs, 0))
+      if below == layout.maximum() { continue }
+
+      sum = mine + theirs
+      rounding = F64(sum - below) * F64(above - sum)
+      variance = model.variance(layout, mine) + model.variance(layout, theirs) + rounding
+      expect variance <= model.variance(layout, sum) * (1.0 + 1e-12)
+    }
+  }
+}
+
+test "the variance of counting by ones is within its share of the stated error" {
+  for layout in model.all_layouts() {
+    squared_error = layout.relative_error().powi(2)
+    share = squared_error / (1.0 + squared_error)
+    for value in model.sample_values(layout) {
+      expect model.variance(layout, value) <= share * F64(value).powi(2) * (1.0 + 1e-12)
     }
   }
 }

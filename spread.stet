@@ -34,7 +34,8 @@ pub fn variance(layout: Layout, value: u64) -> F64 {
 pub fn variance_after_halving(layout: Layout, value: u64) -> F64 {
   claim if fits_an_int(value) { 0.0 <= result <= 1e40 }
 
-  if value == 0 or layout.relative_error() == 0.0 { 0.0 } else { squared_gaps(layout, value) }
+  // With one exponent bit, the counter is a plain integer, and no sum is ever rounded.
+  if value == 0 or layout.exponent_bits == 1 { 0.0 } else { squared_gaps(layout, value) }
 }
 
 // The sum of the squares of the gaps below a value, if gaps went on halving all the way down to 0.
