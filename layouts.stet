@@ -60,6 +60,22 @@ pub fn Layout.choose(max_count: u64, relative_error: F64, max_bits: Width = 8) -
     }
   }
 
+  // A refusal gives the true reason, and the bits that it asks for are the fewest that would do.
+  claim (fails :invalid_error) == not (relative_error >= 0.0)
+  claim if fails :out_of_reach {
+    every other: Layout { not other.meets(max_count, relative_error) }
+  }
+
+  claim if fails :needs_bits(width) {
+    width > max_bits
+      and (any other: Layout {
+        other.width() == width and other.meets(max_count, relative_error)
+      })
+      and every other: Layout {
+        other.width() >= width or not other.meets(max_count, relative_error)
+      }
+  }
+
   if relative_error.is_nan() or relative_error < 0.0 { fail :invalid_error }
   layout = narrowest(max_count, relative_error) else fail :out_of_reach
   if layout.width() > max_bits { fail :needs_bits(layout.width()) }
