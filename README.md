@@ -56,7 +56,7 @@ bench/main.stet times 300 million one-byte counters (300 MB). On one core of a v
 
 ## What's proved
 These hold for every layout, size and sequence of random numbers, in calls that return.
-- New counters are 0. `add`, `increment_all` and `merge` are exact while the sum is within `exact_up_to()`, and never lower an estimate.
+- New counters are 0, with a spread of 0. `add`, `increment_all` and `merge` are exact while the sum is within `exact_up_to()`, and never lower an estimate.
 - Past that threshold, and short of the maximum, `add` and `merge` give one of the two values on either side of the sum, within one part in 2^`mantissa_bits` of it. `add` goes up just when its random number, modulo the gap between those values, is less than the sum's distance from the lower one. `increment_all` advances a counter by at most as many values as it has increments.
 - `add` and `reset` change no other counter, `increment_all` changes only those that it's given, and `merge` leaves a counter alone where the other array has 0.
 - `add` and `merge` fill a counter whose sum reaches the maximum. They, `increment_all` and `halve` leave a full one full. A counter says that it's full exactly when it's at the maximum, and its spread is then infinite.

@@ -82,7 +82,7 @@ spec fn code_in(words: [u64], layout: Layout, index: Int) -> u64 {
 // Returns `size` counters, all at 0.
 pub fn Counters.new(size: Size, layout: Layout) -> Counters {
   claim result.size == size and result.layout == layout
-  claim every index in 0..size { result.get(index) == 0 }
+  claim every index in 0..size { result.get(index) == 0 and result.is_exact(index) }
 
   Counters { size, layout, words: List.filled((size * layout.width()).ceil_div(64), u64(0)) }
 }

@@ -241,3 +241,26 @@ test "a count that's too large for an Int has a spread near its layout's error" 
     }
   }
 }
+
+test "a spread is that of counting by ones, all over every layout's range" {
+  for layout in model.all_layouts() {
+    for value in model.sample_values(layout).filter(value => value < layout.maximum()) {
+      expected = if value == layout.exact_up_to() { 1.0 } else { model.variance(layout, value) }
+      variance = filled(1, layout, value).estimate(0).spread.powi(2)
+      expect (variance - expected).abs() <= 1e-12 * expected
+    }
+  }
+}
+
+test "a spread covers what's left of its error as a count fades, in every layout" {
+  draw = each(0, u64.max_value())
+  for layout in model.all_layouts() {
+    var counters = filled(1, layout, value_of(layout, full_code(layout) - 1))
+    var error = model.variance(layout, counters.get(0)).sqrt()
+    for _ in 0..64 {
+      counters.halve(() => draw)
+      error /= 2.0
+      expect error * (1.0 - 1e-12) <= counters.estimate(0).spread < F64.infinity()
+    }
+  }
+}
