@@ -73,7 +73,7 @@ That your indexes are in range. `increment_all` checks each as it reaches it, wh
 
 ## What's only tested
 - That `maximum()` and `exact_up_to()` are the right numbers for a layout, since the proofs take them as stated. They're compared with a plain model in all 177 layouts.
-- Which way `merge`, `increment_all` and the halvings round. `merge` and the halvings are compared with the model in all layouts, `increment_all` with `add`, and generated sequences of all the calls with the model in five layouts.
+- Which way `merge`, `increment_all` and the halvings round. Each is compared with the model in all layouts, and generated sequences of all the calls in five layouts.
 - That each counter is rounded independently of the others.
 - That estimates are unbiased, and that the stated error and the spread cover the real error. That's tested by summing over all outcomes of small steps, and on samples of 4,000 counters.
 - The spread of an estimate from 2^63 up.

@@ -66,6 +66,21 @@ test "a batch of increments is the same as adding each" {
   expect batched == single
 }
 
+// An increment only crosses a gap of 2^n if the low n bits of its random number are all 0.
+test "an increment in a batch has the model's odds at every gap, in every layout" {
+  for layout in model.all_layouts() {
+    for power in 0..layout.maximum().bit_width() {
+      value = u64(1) << power
+      gap = u64(model.gap_at(layout, value))
+      for draw in [1, gap / 2, gap] {
+        var counters = filled(1, layout, value)
+        counters.increment_all([0], () => draw)
+        expect counters.get(0) == model.added(layout, value, 1, draw)
+      }
+    }
+  }
+}
+
 type IndexedCall = add | increment_all | reset | get | is_full | estimate
 
 // The last word has room for index 3, so only the check of the index can catch that one.
