@@ -64,7 +64,7 @@ These hold for every layout, size and sequence of random numbers, in calls that 
 - `merge` is refused exactly when the size or the layout differs, and then nothing changes, not even a spread.
 - An estimate below 2^63 has a spread of 0 only if its count is exact. No spread in that range is 0 after a halving, or after merging with a halved array.
 - A chosen layout fits `max_bits`, its stated maximum and error meet the request, and no narrower layout's do. A valid request is refused only if no layout that fits meets it. A refusal gives the true reason, and the fewest bits that would do.
-- None of the package's own indexing or arithmetic can panic. That leaves out running out of memory.
+- None of the package's own indexing or arithmetic can panic, and `increment_all` doesn't if its indexes are in range. That leaves out running out of memory.
 
 The claims are in tinycount.stet and layouts.stet. A call that takes a generator is proved for one that plays back any list of numbers (proved.stet), and not again for yours.
 
@@ -77,6 +77,6 @@ That your indexes are in range. `increment_all` checks each as it reaches it, wh
 - That each counter is rounded independently of the others.
 - That estimates are unbiased, and that the stated error and the spread cover the real error. That's tested by summing over all outcomes of small steps, and on samples of 4,000 counters.
 - The spread of an estimate from 2^63 up.
-- That every call panics on an index that's out of range, and that `increment_all` doesn't on a valid one.
+- That every call panics on an index that's out of range.
 - That the most accurate of equally narrow layouts is chosen.
 - That another project can add the package and be released (test/as_a_user.sh).

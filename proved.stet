@@ -17,3 +17,12 @@ pub fn halve(edit counters: Counters, edit draws: List<u64>) {
 pub fn halve_lossy(edit counters: Counters, edit draws: List<u64>) {
   counters.halve_lossy(() => draws.pop() else 0)
 }
+
+// A batch only panics if one of its indexes is out of range.
+pub fn increment_all_in_range(edit counters: Counters, indexes: [Int], edit draws: List<u64>) {
+  require indexes.all(index => 0 <= index < counters.size)
+
+  claim never panics
+
+  counters.increment_all(indexes, () => draws.pop() else 0)
+}
