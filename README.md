@@ -19,7 +19,7 @@ fn main() {
 }
 ```
 
-demo/main.stet also merges and halves. Each random number has to be fresh, and uniform in all 64 bits. Give arrays that you'll merge different seeds.
+demo/main.stet also merges and halves. Each random number has to be fresh, and uniform in all 64 bits: a 32-bit generator compiles, but skews the counts. Give arrays that you'll merge different seeds, and don't merge the same counts in twice.
 
 | Call | What it does |
 |-|-|
@@ -45,7 +45,11 @@ An index that's out of range panics.
 | 8 | 4 + 4 | 32 | 507,904 | 15.5% |
 | 16 | 5 + 11 | 4,096 | 4.39 trillion | 1.4% |
 
-The relative error bounds the standard deviation, so one estimate can be further off. Halving odd counts adds a little to it, which the spread includes. Estimates are right on average, except that counts near the maximum come out low, since some of their counters fill early. If that matters, ask for a few times your largest count.
+The relative error bounds the standard deviation, so one estimate can be further off. Halving an odd count is off by a half, on top of that, and the spread includes it.
+
+Estimates are right on average until counters fill, and a counter can fill by chance before its true count reaches the maximum. Near the maximum, about half do. `halve` leaves those full, so in an array that's halved again and again they pile up. Ask for several times your largest count, and far more with under 3 mantissa bits, or age the array with `halve_lossy`. That has its own cost: the spread of a counter that was full leaves out what it missed.
+
+The spread assumes that you counted by ones, so it errs high after large additions, and in an array that has been halved. `reset` doesn't clear an array's allowance for halving, and each merge passes it on, so to start over, make a new array.
 
 ## Speed
 bench/main.stet times 300 million one-byte counters (300 MB). On one core of a virtual machine, it took about:
@@ -75,8 +79,9 @@ That your indexes are in range. `increment_all` checks each as it reaches it, wh
 - That `maximum()` and `exact_up_to()` are the right numbers for a layout, since the proofs take them as stated. They're compared with a plain model in all 177 layouts.
 - Which way `merge`, `increment_all` and the halvings round. Each is compared with the model in all layouts, and generated sequences of all the calls in five layouts.
 - That each counter is rounded independently of the others.
-- That estimates are unbiased, and that the stated error and the spread cover the real error. That's tested by summing over all outcomes of small steps, and on samples of 4,000 counters.
-- The spread of an estimate from 2^63 up.
+- That estimates are unbiased, and that the spread covers the real error. That's tested by summing over all outcomes of small steps, and on samples of 4,000 counters.
+- That `relative_error()` covers the real error and isn't much more, since the proofs take it as stated too. It's compared with the exact error of counting by ones in layouts of up to a byte, and with the model's gaps in all layouts.
+- The size of a spread, and that it isn't 0 for an estimate from 2^63 up. It's compared with the model in all layouts.
 - That every call panics on an index that's out of range.
 - That the most accurate of equally narrow layouts is chosen.
 - That another project can add the package and be released (test/as_a_user.sh).
