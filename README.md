@@ -67,7 +67,7 @@ These hold for every layout, size and sequence of random numbers, in calls that 
 - `halve` halves every estimate that isn't full, and `halve_lossy` every estimate, rounding an odd one up or down.
 - `merge` is refused exactly when the size or the layout differs, and then nothing changes, not even a spread.
 - An estimate below 2^63 has a spread of 0 only if its count is exact. No spread in that range is 0 after a halving, or after merging with a halved array.
-- A chosen layout fits `max_bits`, its stated maximum and error meet the request, and no narrower layout's do. A valid request is refused only if no layout that fits meets it. A refusal gives the true reason, and the fewest bits that would do.
+- A chosen layout fits `max_bits`, its stated maximum and error meet the request, and no narrower layout's do. A valid request is refused only if no layout that fits meets it. A refusal gives the true reason, and the fewest bits that would do by those stated figures.
 - None of the package's own indexing or arithmetic can panic, and `increment_all` doesn't if its indexes are in range. That leaves out running out of memory.
 
 The claims are in tinycount.stet and layouts.stet. A call that takes a generator is proved for one that plays back any list of numbers (proved.stet), and not again for yours.
