@@ -1,11 +1,7 @@
 # Notes
 
 ## Open questions about the spec
-- **Does halving lower a full counter?** SPEC.md says that a full counter stays at its maximum, and half of an unknown count is still unknown, so `halve` leaves it full. A cache that ages its counts wants the opposite, and gets it from `halve_lossy`. Such a counter keeps no sign of what it missed while it was full, so rules 6 and 7 can only count from the maximum: a million in a plain byte becomes `127 ± 1`. With `halve`, a counter that filled by chance never fades. After 365 halvings of counts that peak near a quarter of the maximum, a quarter of 6-bit counters (5 + 1) are stuck, and nearly all 5-bit ones.
-- **What does "relative error" measure?** We take it as the standard deviation over the true count, at its worst for any mix of additions and merges. It isn't a limit on each estimate, which no such counter can give. A layout states a bound on it, and a request just under that bound is refused. The bound is within 5% of the real error, except in layouts with 2 or 3 exponent bits, where it leaves room for what halving adds, and takes no credit for counters that fill. There 2 + 6 states 6.6% for a real 5.9%, and 2 + 1, the loosest, 40% for 27%.
-- **Which "bit width" must a layout fit?** The caller's `max_bits`, which is 8 ("a byte or less") unless they ask for another, up to 32.
-- **Should the range have headroom?** We add none. The layout's maximum is at least the range, so a count near the maximum fills its counter early about half the time. A count of 255 fills `Layout.choose(255, 0.0)`, and `halve` then leaves it at 255. Headroom would cost such requests a bit.
-- **Should an array be saved or sent?** SPEC.md doesn't say, so there's no call for it, and only arrays in one process can be merged. Copying by `get` and `add` keeps the counts, but not that they were halved, so a rounded count can then be called exact.
+- **What if a load's limit is more memory than the machine has?** Rule 9 says that no bytes can crash loading, but a few bytes can describe a huge empty array, and Stet can't recover from running out of memory. We take the limit as the caller's word that so much is there.
 
 ## Rules that must always hold
 1. My counts are exact up to the layout's threshold, whatever random numbers I supply.
@@ -15,11 +11,28 @@
 5. The layout I get has the range and accuracy I asked for, within my bit width. I'm refused only if no layout's maximum and stated error meet my request.
 6. Unless counters fill, estimates are right on average, after any additions, merges and halvings.
 7. The spread's square doesn't understate the squared error on average, and it's 0 only for an exact count.
+8. An array that I save and load is the same array: every estimate, spread and full counter, now and after any later calls with the same random numbers.
+9. No bytes can crash loading or merging, or give me an array that breaks the package's rules.
+10. A refused merge changes nothing, not even a spread.
+11. Merging saved bytes gives exactly what loading and then merging would, with the same random numbers.
+12. Bytes that I've saved load in every later version.
 
 ## Other rules that a user would notice
+The owner has decided these:
+- Ranges get no headroom. A count of 255 fills `Layout.choose(255, 0.0)`, and `halve` then leaves it at 255.
+- Both kinds of halving stay. A counter that `halve_lossy` lowers keeps no sign of what it missed while it was full, so rules 6 and 7 only count from the maximum: a million in a plain byte becomes `127 ± 1`.
+- Relative error is a standard deviation over the true count, at its worst for any mix of additions and merges. A request just under a layout's stated bound is refused. That bound is within 5% of the real error, except with 2 or 3 exponent bits, where 2 + 1, the loosest, states 40% for a real 27%.
+- The width is 8 bits unless the caller gives another `max_bits`.
+- A spread may err high.
+- Poor random numbers and counts that are merged twice aren't detected. The README's warnings are enough.
+
+These are our choices:
 - Of equally narrow layouts, the most accurate is chosen. A relative error of 0 asks for plain integers, and a negative one or NaN is refused.
 - An estimate that equals the threshold has a spread of 1, since a larger count may have been rounded down to it.
 - A count that lands exactly on the maximum is full.
 - Once an array has been halved, or has had a halved one merged into it, none of its spreads is 0, even for a counter that's empty or was reset. Counters have no room to remember their own history. Merging adds the two arrays' allowances, so moving counts back and forth by `merge` and `reset` widens spreads without limit.
 - An estimate's text rounds its spread up to a whole number.
 - `increment_all` panics when it reaches an index that's out of range, having counted the ones before it.
+- A save is only called too large, or a mismatch, if nothing else is wrong with it. So one that's over the limit is still read to its end.
+- An array has just one acceptable save. The same counts in another order or form are damaged.
+- An infinite allowance for halving loads, since merges can reach it. One that no halvings and merges can give, such as 0.3, is damaged.
