@@ -18,9 +18,10 @@ import ./fields
 import ./groups { Lanes, lane, lane_count }
 import ./layouts { full_code, is_incremented, value_of }
 import ./proofs/lane_laws
+import ./save_format { Header, Writer }
 import ./spread
 
-part proofs/tinycount
+part saving, proofs/tinycount
 
 pub type Layout = layouts.Layout
 pub type Refusal = layouts.Refusal

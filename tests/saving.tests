@@ -1,0 +1,95 @@
+import codec
+import random
+import tinycount { Counters, Layout }
+import ../model
+import ./save_model { Save, byte, holding, scattered }
+
+const six_bits = Layout { exponent_bits: 5, mantissa_bits: 1 }
+
+// These two were made from the README with Python's struct and zlib. Users have bytes like them, so
+// they must never change.
+const packed_sample = "54494e59434e5401050302000000000000000100000000000000000000000000d03f4775311f"
+  + "0600000000000000cd36d313"
+
+const sparse_sample = "54494e59434e54010501e80300000000000002000000000000000000000000000000e337a179"
+  + "070000000000000003000000e703000000000000140000001d08b93b"
+
+test "version 1's packed form" {
+  var counters = holding([12, 0])
+  counters.halve(() => 0)
+  expect codec.hex(counters.save()) == packed_sample
+}
+
+test "version 1's sparse form" {
+  var counters = Counters(1000, six_bits)
+  counters.add(999, 1024, 0)
+  counters.add(7, 3, 0)
+  expect codec.hex(counters.save()) == sparse_sample
+}
+
+test "a save matches the model and keeps to its size, in every layout" {
+  size = each(0, 1, 64, 333)
+  share = each(0.01, 0.1, 1.0)
+  var rng = random.new(size)
+  for layout in model.all_layouts() {
+    counters = scattered(size, layout, share, edit rng)
+    expected = Save.of(counters, allowance: 0.0)
+    saved = counters.save()
+    expect saved == expected.bytes()
+    expect saved.size <= 64 + min(counters.byte_size(), 12 * Int(expected.nonzero_count))
+  }
+}
+
+test "a save is packed when both forms would be the same size" {
+  var counters = Counters(24, byte)
+  counters.increment_all([0, 1], () => 0)
+  expect counters.save()
+    == Save { size: 24, nonzero_count: 2, body: [1, 1] + List.filled(22, u8(0)) }.bytes()
+}
+
+test "a save doesn't depend on how its counts were reached" {
+  var by_ones = Counters(1000, six_bits), at_once = Counters(1000, six_bits)
+  for index in 0..1000 {
+    by_ones.increment_all(List.filled(1 + index % 3, index), () => 0)
+  }
+
+  for index in reverse 0..1000 { at_once.add(index, u64(1 + index % 3), u64.max_value()) }
+  expect by_ones.save() == at_once.save() and by_ones.save().size <= 816
+
+  for index in 0..1000 { by_ones.reset(index) }
+  expect by_ones.save() == Counters(1000, six_bits).save()
+}
+
+// A step of 1 gives a packed save, and 4 a sparse one. Both are over 1 MiB.
+fn large_array(step: Int) -> Counters {
+  var counters = Counters(400_000, Layout { exponent_bits: 5, mantissa_bits: 26 })
+  for index in 0..counters.size by step { counters.add(index, u64(index), 0) }
+  counters
+}
+
+test "pieces are at most 1 MiB, and join into the whole save" {
+  counters = large_array(step: each(1, 4))
+  var joined = List<u8>()
+  counters.save_in_pieces(piece => {
+    expect 0 < piece.size <= 1 << 20
+    joined.extend(piece)
+  })
+
+  expect joined == counters.save() and joined.size > 1 << 20
+}
+
+type DiskFull {}
+
+test "a write that fails stops the save, and the caller gets its failure" {
+  counters = large_array(step: each(1, 4))
+  var last = 0, pieces = 0
+  counters.save_in_pieces(_ => last += 1)
+
+  failing = each(1, 3, last)
+  expect counters.save_in_pieces(_ => {
+    pieces += 1
+    if pieces == failing { fail DiskFull {} }
+  }) fails DiskFull { .. }
+
+  expect pieces == failing
+}
