@@ -36,6 +36,16 @@ pub spec fn has_valid_codes(layout: Layout, group: u64) -> Bool {
     and every i in 0..lane_count(layout) { lane(layout, group, i) <= full_code(layout) }
 }
 
+pub inline fn has_code_past_full(layout: Layout, group: u64) -> Bool {
+  mask = low_mask(layout.width())
+  if full_code(layout) == mask { return false }
+  for index in 0..lane_count(layout) {
+    if (group >> (index * layout.width())) & mask > full_code(layout) { return true }
+  }
+
+  false
+}
+
 // Whether each of a group's first `count` lanes has the sum of the same lanes of two others.
 pub spec fn has_sums(layout: Layout, sums: u64, mine: u64, theirs: u64, count: Int) -> Bool {
   every i in 0..count {

@@ -1,6 +1,8 @@
 // Turns arrays into bytes and back.
 part of tinycount
 
+pub const default_max_bytes = 1 << 30
+
 // Returns the array as bytes, which are the same on any machine.
 pub fn Counters.save(self) -> List<u8> {
   var bytes = List<u8>()
@@ -25,6 +27,38 @@ pub fn Counters.save_in_pieces<E>(self, write: fn([u8]) fails E) fails E {
   }
 
   writer.finish(write)
+}
+
+// Returns the array that these bytes were saved from, unless its `byte_size()` would be more than
+// max_bytes. A few bytes can describe a huge array, so only allow memory that you have.
+pub fn Counters.load(bytes: [u8], max_bytes: Int = default_max_bytes) -> Counters
+    fails LoadRefusal {
+  (header, body) = save_format.checked(bytes)
+  if header.array_bytes() > max_bytes { fail :too_large(header.array_bytes()) }
+
+  var counters = Counters.empty_for(header), reader = BodyReader(header)
+  counters.add_body(edit reader, body, () => 0)
+  counters
+}
+
+// Loading adds the saved counts to this. Nothing is then rounded, so any random number will do.
+fn Counters.empty_for(header: Header) -> Counters {
+  claim result.size == header.size and result.layout == header.layout
+
+  var counters = Counters(header.size, header.layout)
+  counters.halving_variance = header.halving_variance
+  counters
+}
+
+// Adds the counts in a saved body, or in its next block. It goes by groups, as `merge` does, so
+// given a whole body it draws the same random numbers.
+fn Counters.add_body(edit self, edit reader: BodyReader, bytes: [u8], random: fn() -> u64) {
+  require reader.header.size == @size, reader.header.layout == @layout
+
+  lanes = Lanes(@layout)
+  reader.read(bytes, (first, group) => {
+    @set_group(first, lanes.merged(@group(first), group, random))
+  })
 }
 
 fn Counters.nonzero_count(self) -> u64 {

@@ -38,6 +38,22 @@ pub fn variance_after_halving(layout: Layout, value: u64) -> F64 {
   if value == 0 or layout.exponent_bits == 1 { 0.0 } else { squared_gaps(layout, value) }
 }
 
+// Whether halvings and merges can leave an array with this allowance. Halvings alone take it from 0
+// toward a third, in fixed steps. Merging two halved arrays gives at least a half, and from there
+// the two can reach any number above a third, even infinity.
+pub fn can_come_from_halving(allowance: F64) -> Bool {
+  if allowance >= 1.0 / 3.0 { return true }
+
+  // Each step fills two of a float's 53 bits, so the 27th reaches a third.
+  var step = 0.0
+  for _ in 0..27 {
+    if allowance == step { return allowance.bits() == step.bits() }  // The bits tell 0 from -0.
+    step = step / 4.0 + 0.25
+  }
+
+  false
+}
+
 // The sum of the squares of the gaps below a value, if gaps went on halving all the way down to 0.
 fn squared_gaps(layout: Layout, value: u64) -> F64 {
   require value > 0

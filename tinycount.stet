@@ -18,13 +18,14 @@ import ./fields
 import ./groups { Lanes, lane, lane_count }
 import ./layouts { full_code, is_incremented, value_of }
 import ./proofs/lane_laws
-import ./save_format { Header, Writer }
+import ./save_format { BodyReader, Header, Writer }
 import ./spread
 
 part saving, proofs/tinycount
 
 pub type Layout = layouts.Layout
 pub type Refusal = layouts.Refusal
+pub type LoadRefusal = save_format.LoadRefusal
 pub type Width = layouts.Width
 pub type ExponentBits = layouts.ExponentBits
 pub type MantissaBits = layouts.MantissaBits

@@ -2,7 +2,7 @@ import codec
 import random
 import tinycount { Counters, Layout }
 import ../model
-import ./save_model { Save, byte, holding, scattered }
+import ./save_model { Save, byte, holding, large_array, scattered }
 
 const six_bits = Layout { exponent_bits: 5, mantissa_bits: 1 }
 
@@ -18,6 +18,7 @@ test "version 1's packed form" {
   var counters = holding([12, 0])
   counters.halve(() => 0)
   expect codec.hex(counters.save()) == packed_sample
+  expect Counters.load(codec.from_hex(packed_sample) else panic("it's hex")) == counters
 }
 
 test "version 1's sparse form" {
@@ -25,6 +26,7 @@ test "version 1's sparse form" {
   counters.add(999, 1024, 0)
   counters.add(7, 3, 0)
   expect codec.hex(counters.save()) == sparse_sample
+  expect Counters.load(codec.from_hex(sparse_sample) else panic("it's hex")) == counters
 }
 
 test "a save matches the model and keeps to its size, in every layout" {
@@ -58,13 +60,6 @@ test "a save doesn't depend on how its counts were reached" {
 
   for index in 0..1000 { by_ones.reset(index) }
   expect by_ones.save() == Counters(1000, six_bits).save()
-}
-
-// A step of 1 gives a packed save, and 4 a sparse one. Both are over 1 MiB.
-fn large_array(step: Int) -> Counters {
-  var counters = Counters(400_000, Layout { exponent_bits: 5, mantissa_bits: 26 })
-  for index in 0..counters.size by step { counters.add(index, u64(index), 0) }
-  counters
 }
 
 test "pieces are at most 1 MiB, and join into the whole save" {

@@ -1,0 +1,126 @@
+import random
+import tinycount { Counters, Layout, LoadRefusal }
+import ../model
+import ./save_model {
+  Save, byte, five_counters, holding, impossible_saves, large_array, scattered, shown, small_saves,
+}
+
+test "exact, approximate and full counters load as they were" {
+  expect shown(Counters.load(five_counters().save()))
+    == ["0", "12", "16 ± 1", "2952790016 ± 639004197", "16106127360 (full)"]
+}
+
+test "a loaded array remembers that it was halved" {
+  var counters = holding([12, 0])
+  counters.halve(() => 0)
+  expect shown(Counters.load(counters.save())) == ["6 ± 2", "0 ± 1"]
+}
+
+test "an array loads as it was saved, in every layout" {
+  size = each(0, 1, 64, 333)
+  share = each(0.01, 0.1, 1.0)
+  var rng = random.new(size)
+  for layout in model.all_layouts() {
+    counters = scattered(size, layout, share, edit rng)
+    expect Counters.load(counters.save()) == counters
+  }
+}
+
+test "a save of many blocks loads" {
+  counters = large_array(step: each(1, 4))
+  expect Counters.load(counters.save()) == counters
+}
+
+test "every allowance that halving and merging reach loads, up to infinity" {
+  var counters = holding([7])
+  for _ in 0..40 {
+    counters.halve(() => 0)
+    expect Counters.load(counters.save()) == counters
+  }
+
+  // This comes down to a third from above.
+  counters.merge(copy counters, () => 0)
+  for _ in 0..40 {
+    counters.halve(() => 0)
+    expect Counters.load(counters.save()) == counters
+  }
+
+  for _ in 0..1030 {
+    counters.merge(copy counters, () => 0)
+    expect Counters.load(counters.save()) == counters
+  }
+
+  expect counters.estimate(0).spread == F64.infinity() and not counters.is_full(0)
+}
+
+test "the limit allows exactly the memory that the array reports" {
+  counters = Counters(65, Layout { exponent_bits: 5, mantissa_bits: 2 })
+  expect Counters.load(counters.save(), max_bytes: each(64, Int.max_value())) == counters
+  expect Counters.load(counters.save(), max_bytes: each(63, 0, -1)) fails :too_large(64)
+  expect Counters.load(Counters(0, byte).save(), max_bytes: 0).layout == byte
+}
+
+test "the default limit is 1 GiB, and a larger array takes no memory" {
+  expect Counters.load(Save { size: (1 << 30) + 1 }.bytes()) fails :too_large(1_073_741_832)
+  expect Counters.load(Save { size: 1 << 56 }.bytes()) fails :too_large(0x100_0000_0000_0000)
+}
+
+test "every beginning of a save is cut short, and anything after its end is damage" {
+  max_bytes = each(0, 1000)
+  for saved in small_saves() {
+    for size in 0..saved.size {
+      expect Counters.load(saved[..size], max_bytes) fails :cut_short
+    }
+
+    expect Counters.load(saved + [0], max_bytes) fails :damaged
+    expect Counters.load(saved + saved, max_bytes) fails :damaged
+  }
+}
+
+test "changing any one byte gets a save refused, and never as too large" {
+  max_bytes = each(0, 1000)
+  for saved in small_saves() {
+    save_model.each_change(saved, (changed, expected) => {
+      expect Counters.load(changed, max_bytes) fails refusal and refusal == expected
+    })
+  }
+}
+
+test "other bytes aren't a save, and a newer version needs nothing after its number" {
+  expect Counters.load("x".repeat(each(1, 100))) fails :not_a_save
+  expect Counters.load(Save { version: 2, size: 1 }.bytes()[..each(8, 42)]) fails :newer_version
+}
+
+test "contents that no array could have are damaged, though their checksums are right" {
+  max_bytes = each(0, 1000)
+  for saved in impossible_saves() { expect Counters.load(saved, max_bytes) fails :damaged }
+}
+
+test "a body with the right checksum only loads if it's just what its array saves" (seed: u64) {
+  var rng = random.new(seed)
+  layouts = model.all_layouts()
+  for _ in 0..20 {
+    layout = layouts[rng.below(layouts.size)]
+    var save =
+      Save.of(scattered(rng.below(40), layout, rng.float().powi(2), edit rng), allowance: 0.5)
+    if save.body.is_empty() { continue }
+    save.body[rng.below(save.body.size)] ^= u8(1) << rng.below(8)
+    loaded = Counters.load(save.bytes()) catch refusal {
+      expect refusal == :damaged
+      continue
+    }
+
+    expect Save.of(loaded, allowance: 0.5) == save
+  }
+}
+
+test "each refusal has plain text" {
+  refusals: List<LoadRefusal> = [:not_a_save, :newer_version, :cut_short, :damaged, :too_large(64)]
+  expect refusals.map(refusal => "{refusal}") == [
+    "these bytes are not a saved array",
+    "the saved array is in a newer version of the format",
+    "the saved array is cut short",
+    "the saved array is damaged",
+    "the saved array is too large: it needs 64 bytes of memory",
+  ]
+}
