@@ -98,7 +98,7 @@ pub fn checked(bytes: [u8]) -> (Header, [u8]) fails LoadRefusal {
   }
 
   var reader = BodyReader(header)
-  reader.read(body, (_, _) => {})
+  reader.check(body)
   if not reader.is_sound() { fail :damaged }
   (header, body)
 }
@@ -125,6 +125,11 @@ pub inline fn BodyReader.read(edit self, bytes: [u8], visit: fn(Size, u64)) {
   for block in bytes.chunks(@header.block_size()) {
     @read_words(List.filled_by(block.size / 8, at => block.load_le64(8 * at)), visit)
   }
+}
+
+// The same, just for the verdict.
+pub fn BodyReader.check(edit self, bytes: [u8]) {
+  @read(bytes, (_, _) => {})
 }
 
 inline fn BodyReader.read_words(edit self, words: [u64], visit: fn(Size, u64)) {

@@ -41,6 +41,44 @@ pub fn Counters.load(bytes: [u8], max_bytes: Int = default_max_bytes) -> Counter
   counters
 }
 
+// The same, for bytes that `next` returns in pieces of any size, and then none. It stops if `next`
+// fails.
+pub fn Counters.load_in_pieces<E>(
+  next: fn() -> List<u8>? fails E,
+  max_bytes: Int = default_max_bytes,
+) -> Counters fails E | LoadRefusal {
+  var input = pieces.Input()
+  header = Header.parse(input.read(save_format.header_size, next))
+
+  // One that's too large is still read, since it may turn out to be damaged or cut short instead.
+  var loaded: Counters? = if header.array_bytes() <= max_bytes {
+    Counters.empty_for(header)
+  } else {
+    none
+  }
+
+  var reader = BodyReader(header), checksum = header.checksum()
+  for start in 0..header.body_size() by header.block_size() {
+    size = min(header.block_size(), header.body_size() - start)
+    block = input.read(size, next)
+    if block.size < size { fail LoadRefusal.cut_short }
+    checksum = crc.crc32(checksum, block)
+    if edit loaded is some(counters) {
+      counters.add_body(edit reader, block, () => 0)
+    } else {
+      reader.check(block)
+    }
+  }
+
+  saved_checksum =
+    input.read(save_format.checksum_size, next).le32(0) else fail LoadRefusal.cut_short
+  if saved_checksum != checksum or not reader.is_sound() or input.read(1, next).size > 0 {
+    fail LoadRefusal.damaged
+  }
+
+  take loaded else fail LoadRefusal.too_large(header.array_bytes())
+}
+
 // Loading adds the saved counts to this. Nothing is then rounded, so any random number will do.
 fn Counters.empty_for(header: Header) -> Counters {
   claim result.size == header.size and result.layout == header.layout

@@ -14,9 +14,11 @@ pub module
 // require`. Each user's release would have to prove those again. test/as_a_user.sh checks this.
 must only panic explicitly
 
+import crc
 import ./fields
 import ./groups { Lanes, lane, lane_count }
 import ./layouts { full_code, is_incremented, value_of }
+import ./pieces
 import ./proofs/lane_laws
 import ./save_format { BodyReader, Header, Writer }
 import ./spread
