@@ -79,6 +79,22 @@ pub fn Counters.load_in_pieces<E>(
   take loaded else fail LoadRefusal.too_large(header.array_bytes())
 }
 
+// Does just what loading these bytes and then merging would, but builds no second array. If few of
+// the saved counters are above 0, the time depends on their number, and not on the array's size.
+pub fn Counters.merge_saved(edit self, bytes: [u8], random: fn() -> u64)
+    fails LoadRefusal | Mismatch {
+  claim if fails { identical(self, old self) }
+  claim @size == old @size and @layout == old @layout
+
+  (header, body) = save_format.checked(bytes)
+  if header.size != @size { fail Mismatch.different_sizes }
+  if header.layout != @layout { fail Mismatch.different_layouts }
+
+  var reader = BodyReader(header)
+  @add_body(edit reader, body, random)
+  @halving_variance += header.halving_variance
+}
+
 // Loading adds the saved counts to this. Nothing is then rounded, so any random number will do.
 fn Counters.empty_for(header: Header) -> Counters {
   claim result.size == header.size and result.layout == header.layout

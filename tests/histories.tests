@@ -12,6 +12,8 @@ type Step =
   | increment_all(List<Index>)
   | reset(Index)
   | merge
+  | merge_saved
+  | save_and_load
   | halve
   | halve_lossy
   | swap_arrays
@@ -57,11 +59,21 @@ fn take_step(edit mine: Tracked, edit other: Tracked, step: Step, has_high_draw:
       mine.values[index] = 0
       mine.true_counts[index] = 0.0
     }
-    :merge => {
-      mine.counters.merge(other.counters, () => draw)
+    :merge | :merge_saved => {
+      if step is :merge {
+        mine.counters.merge(other.counters, () => draw)
+      } else {
+        mine.counters.merge_saved(other.counters.save(), () => draw)
+      }
+
       for i in 0..size {
         mine.note_added(i, other.values[i], other.true_counts[i], draw)
       }
+    }
+    :save_and_load => {
+      loaded = Counters.load(mine.counters.save())
+      expect loaded == mine.counters
+      mine.counters = loaded
     }
     :halve => {
       mine.counters.halve(() => draw)
