@@ -1,0 +1,30 @@
+#!/bin/sh
+# Saves, loads and merges 300 million counters, and loads the most that the default limit allows.
+set -eu
+
+cd "$(dirname "$0")/.."
+scratch=$(mktemp -d)
+trap 'rm -rf "$scratch"' EXIT
+
+stet build full_size/main.stet -o "$scratch/full_size"
+cd "$scratch"
+./full_size save ones
+[ "$(wc -c < ones)" -le 300000064 ]
+
+{
+  ./full_size load ones
+  ./full_size merge ones
+  timeout 120 ./full_size three
+  ./full_size limit
+} > printed
+
+diff - printed <<'END'
+300000000 of 300000000 hold 1
+300000000 of 300000000 hold 2
+78 bytes
+the saved array is too large: it needs 300000000 bytes of memory
+3 of 300000000 hold 1
+3 of 300000000 hold 16106127360
+1073741824 load
+END
+echo "full_size: passed"
