@@ -1,5 +1,6 @@
-// Two servers count the views of a million pages, in a byte for each. At the end of the day, their
-// counts are merged, and then halved so that old views weigh less.
+// Two servers count the views of a million pages, in a byte for each. At the end of the day, each
+// sends the other its counts as bytes, and merges what it gets. Halving then makes old views weigh
+// less.
 import random
 import tinycount { Counters, Layout }
 
@@ -32,13 +33,20 @@ fn main() {
     "{layout.width()} bits are exact to {layout.exact_up_to()}, and full at {layout.maximum()}."
   )
 
-  var views = count_a_day(layout, edit rng)
-  other_server = count_a_day(layout, edit rng)
-  views.merge(other_server, () => rng.next())
-  print_estimates("Merged:", views, shifts: 6)
+  var east = count_a_day(layout, edit rng), west = count_a_day(layout, edit rng)
 
-  views.halve(() => rng.next())
-  print_estimates("Halved:", views, shifts: 3)
+  // Both save before they merge, or one would get its own counts back.
+  from_east = east.save()
+  from_west = west.save()
+  Console.print("East sends {from_east.size} bytes, and west sends {from_west.size}.")
+
+  east.merge_saved(from_west, () => rng.next())
+  west.merge_saved(from_east, () => rng.next())
+  print_estimates("Merged in the east:", east, shifts: 6)
+  print_estimates("Merged in the west:", west, shifts: 6)
+
+  east.halve(() => rng.next())
+  print_estimates("Halved in the east:", east, shifts: 3)
 
   _ = Layout.choose(max_count: 4_000_000_000, relative_error: 0.01) catch refusal {
     Console.print("An error of 1% is refused: {refusal}.")
