@@ -37,6 +37,8 @@ pub spec fn has_valid_codes(layout: Layout, group: u64) -> Bool {
 }
 
 pub inline fn has_code_past_full(layout: Layout, group: u64) -> Bool {
+  claim if not result and is_group(layout, group) { has_valid_codes(layout, group) }
+
   mask = low_mask(layout.width())
   if full_code(layout) == mask { return false }
   for index in 0..lane_count(layout) {

@@ -2,9 +2,12 @@
 // Users keep these bytes, so any change needs a new version, and this one still has to load.
 import crc
 import ./fields
-import ./groups { Lanes, lane_count }
+import ./groups { Lanes, lane, lane_count }
 import ./layouts { ExponentBits, Layout, MantissaBits, full_code }
+import ./proofs/lane_laws
 import ./spread
+
+part proofs/save_format
 
 const magic = "TINYCNT"
 const version = 1
@@ -37,6 +40,11 @@ pub LoadRefusal is Shown {
 
 pub data Header { layout: Layout, size: Size, nonzero_count: u64, halving_variance: F64 }
 
+// The rule that every array's allowance keeps.
+pub spec fn Header.has_valid_allowance(self) -> Bool {
+  @halving_variance == 0.0 or @halving_variance >= 0.25
+}
+
 // The memory that the array reports.
 pub fn Header.array_bytes(self) -> Int { (@size * @layout.width()).ceil_div(64) * 8 }
 
@@ -67,6 +75,8 @@ fn Header.fields(self) -> List<u8> {
 
 // Reads the header that some bytes begin with.
 pub fn Header.parse(bytes: [u8]) -> Header fails LoadRefusal {
+  claim if succeeds { result.has_valid_allowance() }
+
   if not magic.bytes.starts_with(bytes.first_items(magic.size)) { fail :not_a_save }
 
   // Nothing is known of a newer version's header, not even its size.
@@ -89,6 +99,8 @@ pub fn Header.parse(bytes: [u8]) -> Header fails LoadRefusal {
 
 // Checks all of a save, and returns its header and its body.
 pub fn checked(bytes: [u8]) -> (Header, [u8]) fails LoadRefusal {
+  claim if succeeds { result.0.has_valid_allowance() }
+
   header = Header.parse(bytes)
   end = header_size + header.body_size()
   checksum = bytes.le32(end) else fail :cut_short
@@ -103,82 +115,131 @@ pub fn checked(bytes: [u8]) -> (Header, [u8]) fails LoadRefusal {
   (header, body)
 }
 
+// Whether a group has valid codes in its first `count` lanes, and nothing else.
+pub spec fn holds_codes(layout: Layout, group: u64, count: Int) -> Bool {
+  opaque
+
+  groups.has_valid_codes(layout, group)
+    and every i in count..lane_count(layout) { lane(layout, group, i) == 0 }
+}
+
+pub data Group { first: Size, codes: u64 }
+
 // Turns a body into groups of codes, and notes whether an array could have saved it.
 pub type BodyReader {
   pub readonly header: Header,
-  next_index: Size = 0,
+  pub readonly next_index: Size = 0,
+  lanes: Lanes,
   nonzero_left: u64,
   is_damaged: Bool = false,
 } where next_index <= header.size
 
 pub fn BodyReader.new(header: Header) -> BodyReader {
-  BodyReader { header, nonzero_left: header.nonzero_count }
+  claim result.header.size == header.size and result.header.layout == header.layout
+
+  BodyReader { header, lanes: Lanes(header.layout), nonzero_left: header.nonzero_count }
 }
 
 // The verdict, once all of the body has been read.
 pub fn BodyReader.is_sound(self) -> Bool { not @is_damaged and @nonzero_left == 0 }
 
-// Reads a whole body or its next block, and gives `visit` the first index and the codes of each
-// group. It may leave out an empty group, and never passes on an impossible one.
-pub inline fn BodyReader.read(edit self, bytes: [u8], visit: fn(Size, u64)) {
-  if @header.is_sparse() { return @read_entries(bytes, visit) }
-  for block in bytes.chunks(@header.block_size()) {
-    @read_words(List.filled_by(block.size / 8, at => block.load_le64(8 * at)), visit)
+// Reads a whole body or its next block, just for the verdict.
+pub fn BodyReader.check(edit self, bytes: [u8]) {
+  var at: Size = 0
+  while @next_group(bytes, edit at) is not none { decreases @header.size - @next_index }
+}
+
+// Returns the next group in a body or a block, or none at its end or at anything impossible. It may
+// skip empty groups. `at` counts the entries or packed counters that have been read from the bytes.
+pub inline fn BodyReader.next_group(edit self, bytes: [u8], edit at: Size) -> Group? {
+  claim if result is some(group) {
+    group.first < @header.size
+      and @next_index > old @next_index
+      and holds_codes(@header.layout, group.codes, @header.size - group.first)
+  }
+
+  if @header.is_sparse() {
+    @next_sparse_group(bytes, edit at)
+  } else {
+    @next_packed_group(bytes, edit at)
   }
 }
 
-// The same, just for the verdict.
-pub fn BodyReader.check(edit self, bytes: [u8]) {
-  @read(bytes, (_, _) => {})
+inline fn BodyReader.next_packed_group(edit self, bytes: [u8], edit at: Size) -> Group? {
+  claim if result is some(group) {
+    group.first < @header.size
+      and @next_index > old @next_index
+      and holds_codes(@header.layout, group.codes, @header.size - group.first)
+  }
+
+  layout = @header.layout
+  first = @next_index
+  count = min(lane_count(layout), @header.size - first)
+  start = at * layout.width()
+  end = start + count * layout.width()
+  if count == 0 { return none }
+
+  // The group's first word and its last, which may be the same.
+  words = [try bytes.le64(start / 64 * 8), try bytes.le64((end - 1) / 64 * 8)]
+  codes = fields.load(words, start % 64, count * layout.width())
+  nonzero_count = @lanes.nonzero_count(codes)
+  has_stray_bits = first + count == @header.size and end % 64 > 0 and words[1] >> (end % 64) != 0
+  if has_stray_bits or nonzero_count > @nonzero_left or groups.has_code_past_full(layout, codes) {
+    @is_damaged = true
+    return none
+  }
+
+  at += count
+  @next_index += count
+  @nonzero_left -= nonzero_count
+  proof packed_group_laws(layout, words, start % 64, count)
+  proof room_for_more_codes(layout, codes, count, @header.size - first)
+  Group { first, codes }
 }
 
-inline fn BodyReader.read_words(edit self, words: [u64], visit: fn(Size, u64)) {
+inline fn BodyReader.next_sparse_group(edit self, bytes: [u8], edit at: Size) -> Group? {
+  claim if result is some(group) {
+    group.first < @header.size
+      and @next_index > old @next_index
+      and holds_codes(@header.layout, group.codes, @header.size - group.first)
+  }
+
   layout = @header.layout
-  lanes = Lanes(layout)
-  count = min(@header.size - @next_index, 64 * words.size / layout.width())
-  for at in 0..count by lane_count(layout) {
-    group_size = min(lane_count(layout), count - at)
-    group = fields.load(words, at * layout.width(), group_size * layout.width())
-    nonzero_count = lanes.nonzero_count(group)
-    if nonzero_count > @nonzero_left or groups.has_code_past_full(layout, group) {
-      @is_damaged = true
-      return
+  var first: Size = 0, codes = u64(0)
+  while (at + 1) * entry_size <= bytes.size {
+    invariant @next_index >= old @next_index
+    invariant if codes != 0 {
+      max(first, old @next_index) < @next_index and holds_codes(layout, codes, @next_index - first)
     }
 
-    @nonzero_left -= nonzero_count
-    visit(@next_index + at, group)
-  }
-
-  @next_index += count
-  last_bits = count * layout.width() % 64
-  if last_bits > 0 and words.last() is some(last) and last >> last_bits != 0 { @is_damaged = true }
-}
-
-inline fn BodyReader.read_entries(edit self, bytes: [u8], visit: fn(Size, u64)) {
-  layout = @header.layout
-  var first: Size = 0, group = u64(0)
-  for entry in 0..bytes.size / entry_size {
-    index = bytes.load_le64(entry * entry_size)
-    code = u64(bytes.load_le32(entry * entry_size + 8))
+    index = bytes.load_le64(at * entry_size)
+    code = u64(bytes.load_le32(at * entry_size + 8))
     if not (@next_index <= index < @header.size
         and 0 < code <= full_code(layout)
         and @nonzero_left > 0) {
       @is_damaged = true
-      return
+      return none
     }
 
-    lane = Int(index) % lane_count(layout)
-    if Int(index) - lane != first {
-      if group != 0 { visit(first, group) }
-      (first, group) = (Int(index) - lane, 0)
+    place = Int(index) % lane_count(layout)
+    if codes != 0 and Int(index) - place != first { break }
+    proof if codes == 0 {
+      empty_group_holds_codes(layout, place)
+    } else {
+      room_for_more_codes(layout, codes, @next_index - first, place)
     }
 
-    group |= code <<% (lane * layout.width())
-    @nonzero_left -= 1
+    proof next_entry_laws(layout, codes, place, code)
+    first = Int(index) - place
+    codes |= code <<% (place * layout.width())
+    at += 1
     @next_index = Int(index) + 1
+    @nonzero_left -= 1
   }
 
-  if group != 0 { visit(first, group) }
+  if codes == 0 { return none }
+  proof room_for_more_codes(layout, codes, @next_index - first, @header.size - first)
+  Group { first, codes }
 }
 
 // A piece is handed out once it has this many bytes.

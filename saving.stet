@@ -33,6 +33,11 @@ pub fn Counters.save_in_pieces<E>(self, write: fn([u8]) fails E) fails E {
 // max_bytes. A few bytes can describe a huge array, so only allow memory that you have.
 pub fn Counters.load(bytes: [u8], max_bytes: Int = default_max_bytes) -> Counters
     fails LoadRefusal {
+  claim never panics
+  claim terminates
+  claim if succeeds { result.byte_size() <= max_bytes }
+  claim if fails :too_large(needed) { needed > max_bytes }
+
   (header, body) = save_format.checked(bytes)
   if header.array_bytes() > max_bytes { fail :too_large(header.array_bytes()) }
 
@@ -47,6 +52,9 @@ pub fn Counters.load_in_pieces<E>(
   next: fn() -> List<u8>? fails E,
   max_bytes: Int = default_max_bytes,
 ) -> Counters fails E | LoadRefusal {
+  claim if succeeds { result.byte_size() <= max_bytes }
+  claim if fails :too_large(needed) { needed > max_bytes }
+
   var input = pieces.Input()
   header = Header.parse(input.read(save_format.header_size, next))
 
@@ -85,6 +93,12 @@ pub fn Counters.merge_saved(edit self, bytes: [u8], random: fn() -> u64)
     fails LoadRefusal | Mismatch {
   claim if fails { identical(self, old self) }
   claim @size == old @size and @layout == old @layout
+  claim every index in 0..@size { @get(index) >= (old self).get(index) } by {
+    layouts.values_rise(@layout, (old self).code(index), @code(index))
+  }
+
+  claim every index in 0..@size { @is_full(index) or not (old self).is_full(index) }
+  claim old @halving_variance == 0.0 or @halving_variance >= 0.25
 
   (header, body) = save_format.checked(bytes)
   if header.size != @size { fail Mismatch.different_sizes }
@@ -97,6 +111,8 @@ pub fn Counters.merge_saved(edit self, bytes: [u8], random: fn() -> u64)
 
 // Loading adds the saved counts to this. Nothing is then rounded, so any random number will do.
 fn Counters.empty_for(header: Header) -> Counters {
+  proved require header.has_valid_allowance()
+
   claim result.size == header.size and result.layout == header.layout
 
   var counters = Counters(header.size, header.layout)
@@ -109,16 +125,51 @@ fn Counters.empty_for(header: Header) -> Counters {
 fn Counters.add_body(edit self, edit reader: BodyReader, bytes: [u8], random: fn() -> u64) {
   require reader.header.size == @size, reader.header.layout == @layout
 
+  claim every index in 0..@size {
+    code_in(@words, @layout, index) >= code_in(old @words, @layout, index)
+  }
+
   lanes = Lanes(@layout)
-  reader.read(bytes, (first, group) => {
-    @set_group(first, lanes.merged(@group(first), group, random))
-  })
+  var at: Size = 0
+  while reader.next_group(bytes, edit at) is some(group) {
+    decreases @size - reader.next_index
+    invariant every index in 0..@size {
+      code_in(@words, @layout, index) >= code_in(old @words, @layout, index)
+    }
+
+    @add_group(lanes, group.first, group.codes, random)
+  }
+}
+
+inline fn Counters.add_group(
+  edit self,
+  lanes: Lanes,
+  first: Size,
+  group: u64,
+  random: fn() -> u64,
+) {
+  proved require lanes.layout == @layout and first < @size
+  proved require save_format.holds_codes(@layout, group, @size - first)
+
+  claim every index in 0..@size {
+    code_in(@words, @layout, index) >= code_in(old @words, @layout, index)
+  }
+
+  proof unfold save_format.holds_codes(@layout, group, @size - first)
+  sums = lanes.merged(@group(first), group, random)
+  proof sums_laws(@layout, sums, @group(first), group)
+  @set_group(first, sums)
 }
 
 fn Counters.nonzero_count(self) -> u64 {
   lanes = Lanes(@layout)
   var count = u64(0)
-  for first in 0..@size by lane_count(@layout) { count += lanes.nonzero_count(@group(first)) }
+  for first in 0..@size by lane_count(@layout) {
+    invariant count <= 64 * first
+
+    count += lanes.nonzero_count(@group(first))
+  }
+
   count
 }
 

@@ -42,11 +42,15 @@ pub fn variance_after_halving(layout: Layout, value: u64) -> F64 {
 // toward a third, in fixed steps. Merging two halved arrays gives at least a half, and from there
 // the two can reach any number above a third, even infinity.
 pub fn can_come_from_halving(allowance: F64) -> Bool {
+  claim if result { allowance == 0.0 or allowance >= 0.25 }
+
   if allowance >= 1.0 / 3.0 { return true }
 
   // Each step fills two of a float's 53 bits, so the 27th reaches a third.
   var step = 0.0
   for _ in 0..27 {
+    invariant step == 0.0 or step >= 0.25
+
     if allowance == step { return allowance.bits() == step.bits() }  // The bits tell 0 from -0.
     step = step / 4.0 + 0.25
   }

@@ -258,7 +258,7 @@ proof fn around_the_threshold(layout: Layout, code: u64) {
 pub proof fn sum_of_nothing(layout: Layout, code: u64, mine: u64, theirs: u64) {
   require is_sum(layout, code, mine, theirs)
 
-  claim code <= full_code(layout)
+  claim mine <= code <= full_code(layout)
   claim if mine == 0 and theirs == 0 { code == 0 }
 
   around_the_threshold(layout, code)

@@ -49,7 +49,7 @@ proof fn sums_laws(layout: Layout, sums: u64, mine: u64, theirs: u64) {
   require groups.has_sums(layout, sums, mine, theirs, lane_count(layout))
 
   claim every i in 0..lane_count(layout) {
-    lane(layout, sums, i) <= full_code(layout)
+    lane(layout, mine, i) <= lane(layout, sums, i) <= full_code(layout)
       and (lane(layout, sums, i) == 0 or lane(layout, mine, i) > 0 or lane(layout, theirs, i) > 0)
   } by {
     layouts.sum_of_nothing(
