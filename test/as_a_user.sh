@@ -14,6 +14,7 @@ stet new "$scratch/user" tool empty > /dev/null
 cd "$scratch/user"
 rm -f src/main.tests
 cat > src/main.stet <<'END'
+import io
 import local/tinycount { Counters, Layout }
 import random
 
@@ -23,6 +24,17 @@ fn use_generator(edit counters: Counters, next: fn() -> u64) {
   counters.merge(other, next)
   counters.halve(next)
   counters.halve_lossy(next)
+}
+
+fn use_a_file(counters: Counters) {
+  io.save("views.counts", counters.save())
+  var loaded = Counters.load(io.read("views.counts"))
+  loaded.merge_saved(counters.save(), () => 0)
+
+  io.save_with("views.counts", write => loaded.save_in_pieces(write))
+  var file = io.reader("views.counts")
+  Console.print("{Counters.load_in_pieces(() => file.next()).get(7)}")
+  _ = Counters.load([]) catch refusal { Console.print("{refusal}") }
 }
 
 fn main() {
@@ -36,12 +48,14 @@ fn main() {
   counters.reset(7)
   use_generator(edit counters, () => Random.bytes(8).le64(0) else panic("it has eight bytes"))
   Console.print("{counters.get(7)} {counters.is_full(7)}")
+  use_a_file(counters)
 }
 END
 
 stet add "$package" local/tinycount > ../added.txt 2>&1 || { cat ../added.txt; exit 1; }
 if grep 'unproved guard' ../added.txt; then exit 1; fi
 
+stet needs src/main.stet --fix > /dev/null
 stet release
-[ "$(stet run)" = "$(printf '4\n3\n2 false')" ]
+[ "$(stet run)" = "$(printf '4\n3\n2 false\n4\nthe saved array is cut short')" ]
 echo "as_a_user: passed"
