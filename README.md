@@ -19,7 +19,7 @@ fn main() {
 }
 ```
 
-demo/main.stet also merges and halves. Each random number has to be fresh, and uniform in all 64 bits: a 32-bit generator compiles, but skews the counts. Give arrays that you'll merge different seeds, and don't merge the same counts in twice.
+In demo/main.stet, two servers exchange their counts as bytes, merge them and halve them. Each random number has to be fresh, and uniform in all 64 bits: a 32-bit generator compiles, but skews the counts. Give arrays that you'll merge different seeds, and don't merge the same counts in twice.
 
 | Call | What it does |
 |-|-|
@@ -33,8 +33,80 @@ demo/main.stet also merges and halves. Each random number has to be fresh, and u
 | `merge(other, () => random)` | Adds another array's counts. It fails, and changes nothing, if the size or layout differs. |
 | `halve(() => random)` | Halves every count. Full counters stay full, and `halve_lossy` halves those too. |
 | `reset(index)` | Sets a counter to 0. |
+| `save()`, `save_in_pieces(piece => …)` | Return the array as bytes, or hand them out in pieces of at most 1 MiB. |
+| `Counters.load(bytes, max_bytes = 1 << 30)` | Returns the array that was saved, unless its `byte_size()` would be over `max_bytes`. |
+| `Counters.load_in_pieces(() => piece, max_bytes = 1 << 30)` | The same, from a function that returns pieces of any size, and then `none`. |
+| `merge_saved(bytes, () => random)` | Does just what `load` and then `merge` would, with no second array and no limit. If few saved counters are above 0, its time follows their number. |
 
 An index that's out of range panics.
+
+## Saving and loading
+```stet
+import io
+import local/tinycount { Counters, Layout }
+
+fn main() {
+  var views = Counters(1_000_000, Layout.choose(4_000_000_000, 0.25))
+  views.add(7, 12, Random.bytes(8).load_le64(0))
+
+  // In pieces, which needs little memory beyond the array.
+  io.save_with("views.counts", write => views.save_in_pieces(write))
+  var file = io.reader("views.counts")
+  loaded = Counters.load_in_pieces(() => file.next())
+  Console.print("{loaded.estimate(7)}")  // 12
+
+  // Or whole.
+  io.save("views.counts", views.save())
+  Console.print("{Counters.load(io.read("views.counts")).estimate(7)}")  // 12
+}
+```
+
+A save takes 42 bytes, plus the smaller of `byte_size()` and 12 bytes for each counter that isn't 0. If your own writing or reading fails, the call stops and passes that failure on. A few bytes can describe a huge array, so don't set `max_bytes` above the memory that you have.
+
+Bytes are refused with a `LoadRefusal`, which prints as plain text: `:not_a_save`, `:newer_version`, `:cut_short`, `:damaged` or `:too_large(bytes_needed)`. `merge_saved` can also fail with `merge`'s `Mismatch`, and changes nothing if it fails.
+
+The checks catch accidents, and not forgery. Anyone can write a save with any counts and the right checksums, so authenticate bytes from a sender that you don't trust.
+
+### The format
+This is version 1, which later versions of the package will still load. Numbers are little-endian, and integers are unsigned.
+
+| Offset | Bytes | Field |
+|-:|-:|-|
+| 0 | 7 | `TINYCNT`, in ASCII |
+| 7 | 1 | The version, 1 |
+| 8 | 1 | Exponent bits `e`, from 1 to 6 |
+| 9 | 1 | Mantissa bits `m`. The width `w = e + m` is at most 32 |
+| 10 | 8 | The number of counters `n`, at most 2^56 |
+| 18 | 8 | The number `k` of counters that aren't 0, at most `n` |
+| 26 | 8 | The allowance for halving, as an IEEE 754 double |
+| 34 | 4 | The checksum of bytes 0 to 33 |
+| 38 | `b` | The body |
+| 38 + `b` | 4 | The checksum of bytes 0 to 33 followed by the body. It leaves out bytes 34 to 37 |
+
+**The checksums** are the CRC-32 of zlib and PNG, which is 0xCBF43926 for the ASCII digits `123456789`.
+
+**A counter** is saved as a code of `w` bits. With `x = code >> m` and `f = code mod 2^m`, its count is `f` if `x` is 0, and otherwise `(2^m + f) × 2^(x - 1)`. A full counter's code is `min(2^e, 65 - m) × 2^m - 1`, and no code is larger.
+
+**The body** has one of two forms, and the writer has no choice between them. The array's memory is `M = 8 × ceil(n × w / 64)` bytes, and `b = min(12k, M)`.
+- If `12k < M`, it's sparse: an entry for each counter that isn't 0, with its index in 8 bytes and then its code in 4. Indexes count from 0, rise strictly, and are below `n`.
+- Otherwise it's packed: one number of `M` bytes, the sum of each counter `i`'s code times `2^(i × w)`. So the bits after the last counter are 0. Exactly `k` of the codes aren't 0.
+
+**The allowance** is a variance that's added to every estimate's. It starts at 0, a halving turns `v` into `v / 4 + 0.25`, and a merge adds the other array's. So it's +0, or one of the numbers that halvings alone give (0.25, 0.3125, 0.328125 and so on), or anything from the double nearest 1/3 up to and including infinity.
+
+**A reader** gives the first of these refusals that applies:
+1. Not a save, if any of the first 7 bytes is there and wrong.
+2. A newer version, if byte 7 is above 1.
+3. Cut short, if there are under 38 bytes.
+4. Damaged, if the first checksum is wrong, or a field before it breaks a rule above.
+5. Cut short, if there are under 42 + `b` bytes.
+6. Damaged, if there are more, or the last checksum is wrong, or the body breaks a rule above.
+7. Too large, if `M` is over the limit. For a merge, different sizes, and then different layouts.
+
+For example, two counters of 5 + 3 bits that hold 6 and 0 after one halving are, in hex:
+```
+54494e59434e54 01 05 03 0200000000000000 0100000000000000 000000000000d03f 4775311f
+0600000000000000 cd36d313
+```
 
 ## Range and accuracy
 | Bits | Exponent + mantissa | Exact up to | Maximum | Relative error |
@@ -58,6 +130,8 @@ bench/main.stet times 300 million one-byte counters (300 MB). On one core of a v
 |-:|-:|-:|-:|-:|-:|
 | 10 ns | 90 ns | 17 ns | 2 ns | 5 ns | 1 ns |
 
+Saving or loading those counters in pieces takes about a second, and under 1 MiB beyond the array.
+
 ## What's proved
 These hold for every layout, size and sequence of random numbers, in calls that return.
 - New counters are 0, with a spread of 0. `add`, `increment_all` and `merge` are exact while the sum is within `exact_up_to()`, and never lower an estimate.
@@ -68,12 +142,16 @@ These hold for every layout, size and sequence of random numbers, in calls that 
 - `merge` is refused exactly when the size or the layout differs, and then nothing changes, not even a spread.
 - An estimate below 2^63 has a spread of 0 only if its count is exact. No spread in that range is 0 after a halving, or after merging with a halved array.
 - A chosen layout fits `max_bits`, its stated maximum and error meet the request, and no narrower layout's do. A valid request is refused only if no layout that fits meets it. A refusal gives the true reason, and the fewest bits that would do by those stated figures.
+- No bytes make `load`, `load_in_pieces` or `merge_saved` panic, or keep `load` or `merge_saved` from ending. `save` doesn't panic either.
+- Whatever the bytes, an array that's loaded or merged into has no counter past its maximum, and no allowance that's negative or NaN. So all of this list holds for it too.
+- A loaded array's `byte_size()` is within `max_bytes`, and a refusal as too large names more than that.
+- A refused `merge_saved` changes nothing, not even a spread. One that succeeds lowers no estimate, leaves full counters full, and doesn't clear the array's allowance.
 - None of the package's own indexing or arithmetic can panic, and `increment_all` doesn't if its indexes are in range. That leaves out running out of memory.
 
-The claims are in tinycount.stet and layouts.stet. A call that takes a generator is proved for one that plays back any list of numbers (proved.stet), and not again for yours.
+The claims are in tinycount.stet, saving.stet, layouts.stet and proved.stet. A call that takes a generator or a source of pieces is proved for one that plays back any list (proved.stet), and not again for yours.
 
 ## What's checked at run time
-That your indexes are in range. `increment_all` checks each as it reaches it, which is the one `panic` that `stet add` reports.
+That your indexes are in range. `increment_all` checks each as it reaches it, which is the one `panic` that `stet add` reports. The loop that it says may not end is `load_in_pieces`, reading for as long as you give it empty pieces.
 
 ## What's only tested
 - That `maximum()` and `exact_up_to()` are the right numbers for a layout, since the proofs take them as stated. They're compared with a plain model in all 177 layouts.
@@ -84,4 +162,8 @@ That your indexes are in range. `increment_all` checks each as it reaches it, wh
 - The size of a spread, and that it isn't 0 for an estimate from 2^63 up. It's compared with the model in all layouts.
 - That every call panics on an index that's out of range.
 - That the most accurate of equally narrow layouts is chosen.
+- That an array loads just as it was saved, whole or in pieces, and that `merge_saved` gives what loading and merging would, and draws the same random numbers. Both are tried in all layouts, and in generated sequences of calls.
+- That a save has the format and size above, which is compared with a separate writer in all layouts. Also the size of its pieces, and that your own failure stops a save or a load.
+- Which bytes are refused, and why. That's tried on every beginning and every one-byte change of four small saves, and on impossible contents with the right checksums.
+- That 300 million counters save, load and merge, and that merging a few doesn't go through them all (test/full_size.sh). Their memory was measured by hand.
 - That another project can add the package and be released (test/as_a_user.sh).
