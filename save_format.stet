@@ -76,6 +76,7 @@ fn Header.fields(self) -> List<u8> {
 // Reads the header that some bytes begin with.
 pub fn Header.parse(bytes: [u8]) -> Header fails LoadRefusal {
   claim if succeeds { result.has_valid_allowance() }
+  claim never (fails :too_large(_))
 
   if not magic.bytes.starts_with(bytes.first_items(magic.size)) { fail :not_a_save }
 

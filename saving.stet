@@ -67,6 +67,9 @@ pub fn Counters.load_in_pieces<E>(
 
   var reader = BodyReader(header), checksum = header.checksum()
   for start in 0..header.body_size() by header.block_size() {
+    // Without this, the prover takes very long to see why an array is too large.
+    invariant (loaded is none) == (header.array_bytes() > max_bytes)
+
     size = min(header.block_size(), header.body_size() - start)
     block = input.read(size, next)
     if block.size < size { fail LoadRefusal.cut_short }
