@@ -194,7 +194,6 @@ inline fn BodyReader.next_packed_group(edit self, bytes: [u8], edit at: Size) ->
   @next_index += count
   @nonzero_left -= nonzero_count
   proof packed_group_laws(layout, words, start % 64, count)
-  proof room_for_more_codes(layout, codes, count, @header.size - first)
   Group { first, codes }
 }
 
@@ -224,11 +223,7 @@ inline fn BodyReader.next_sparse_group(edit self, bytes: [u8], edit at: Size) ->
 
     place = Int(index) % lane_count(layout)
     if codes != 0 and Int(index) - place != first { break }
-    proof if codes == 0 {
-      empty_group_holds_codes(layout, place)
-    } else {
-      room_for_more_codes(layout, codes, @next_index - first, place)
-    }
+    proof if codes == 0 { empty_group_holds_codes(layout, place) }
 
     proof next_entry_laws(layout, codes, place, code)
     first = Int(index) - place
@@ -239,7 +234,6 @@ inline fn BodyReader.next_sparse_group(edit self, bytes: [u8], edit at: Size) ->
   }
 
   if codes == 0 { return none }
-  proof room_for_more_codes(layout, codes, @next_index - first, @header.size - first)
   Group { first, codes }
 }
 

@@ -136,9 +136,6 @@ fn Counters.add_body(edit self, edit reader: BodyReader, bytes: [u8], random: fn
   var at: Size = 0
   while reader.next_group(bytes, edit at) is some(group) {
     decreases @size - reader.next_index
-    invariant every index in 0..@size {
-      code_in(@words, @layout, index) >= code_in(old @words, @layout, index)
-    }
 
     @add_group(lanes, group.first, group.codes, random)
   }
@@ -158,7 +155,6 @@ inline fn Counters.add_group(
     code_in(@words, @layout, index) >= code_in(old @words, @layout, index)
   }
 
-  proof unfold save_format.holds_codes(@layout, group, @size - first)
   sums = lanes.merged(@group(first), group, random)
   proof sums_laws(@layout, sums, @group(first), group)
   @set_group(first, sums)

@@ -71,12 +71,12 @@ pub proof fn no_carry(a: u64, b: u64, factor: Int, width: FieldWidth, count: Int
   first_lane(a, width)
   first_lane(b, width)
   rest_fits(a, lane(a, width, 0), a >> width, width, count)
-  rest_fits(b, lane(b, width, 0), b >> width, width, count)
+  rest_fits(b, lane(b, width, 0), b >> width, width, count)  // The same for b.
   prove every i in 0..count - 1 {
     0 <= lane(a >> width, width, i) + factor * lane(b >> width, width, i) < 1 << width
   } by {
     later_lanes(a, width, i + 1)
-    later_lanes(b, width, i + 1)
+    later_lanes(b, width, i + 1)  // The same for b.
   }
 
   no_carry(a >> width, b >> width, factor, width, count - 1)

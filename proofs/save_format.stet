@@ -1,16 +1,6 @@
 part of save_format
 
-proof fn empty_group_holds_codes(layout: Layout, count: Int) {
-  claim holds_codes(layout, 0, count)
-
-  prove every i: Int { lane(layout, 0, i) == 0 }
-}
-
-proof fn room_for_more_codes(layout: Layout, group: u64, count: Int, more: Int) {
-  require holds_codes(layout, group, count), count <= more
-
-  claim holds_codes(layout, group, more)
-}
+proof fn empty_group_holds_codes(layout: Layout, count: Int) { claim holds_codes(layout, 0, count) }
 
 proof fn short_group_laws(layout: Layout, group: u64, count: Int) {
   require count <= lane_count(layout), lane_laws.fits(group, layout.width(), count)
