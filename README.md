@@ -61,6 +61,8 @@ fn main() {
 }
 ```
 
+The package opens no file itself, and `stet needs src/main.stet --fix` lets your program use this one.
+
 A save takes 42 bytes, plus the smaller of `byte_size()` and 12 bytes for each counter that isn't 0. If your own writing or reading fails, the call stops and passes that failure on. A few bytes can describe a huge array, so don't set `max_bytes` above the memory that you have.
 
 Bytes are refused with a `LoadRefusal`, which prints as plain text: `:not_a_save`, `:newer_version`, `:cut_short`, `:damaged` or `:too_large(bytes_needed)`. `merge_saved` can also fail with `merge`'s `Mismatch`, and changes nothing if it fails.
