@@ -1,7 +1,8 @@
 # Notes
 
 ## Open questions about the spec
-- **What if a load's limit is more memory than the machine has?** Rule 9 says that no bytes can crash loading, but a few bytes can describe a huge empty array, and Stet can't recover from running out of memory. We take the limit as the caller's word that so much is there.
+- **Should a full counter stay full in a copy that has more range?** The ticket says that each count carries over, but a full counter's count is unknown, and rule 4 lets only `reset` and `halve_lossy` clear it. We keep rule 4, so `507904 (full)` in 4 + 4 becomes `16106127360 (full)` in 5 + 3. Its value may then be far above its true count, and `halve_lossy` goes on from there.
+- **Are tighter spreads in a more accurate copy worth a new version of the save format?** Rule 7 means that a copy has to keep the error that its counts already have. We put that in the array's one allowance, which version 1 already saves. So the largest count sets it for all: beside 3 billion in 5 + 3, a 12 is still 12 in 5 + 11, but its spread is over 600 million. Small counts could keep small spreads if arrays and their saves also recorded the coarsest layout that they'd been in.
 
 ## Rules that must always hold
 1. My counts are exact up to the layout's threshold, whatever random numbers I supply.
@@ -9,13 +10,15 @@
 3. Changing one counter never disturbs another.
 4. A full counter stays at its maximum and says so, until I reset it or call `halve_lossy`.
 5. The layout I get has the range and accuracy I asked for, within my bit width. I'm refused only if no layout's maximum and stated error meet my request.
-6. Unless counters fill, estimates are right on average, after any additions, merges and halvings.
+6. Unless counters fill, estimates are right on average, after any additions, merges, halvings and copies.
 7. The spread's square doesn't understate the squared error on average, and it's 0 only for an exact count.
 8. An array that I save and load is the same array: every estimate, spread and full counter, now and after any later calls with the same random numbers.
 9. No bytes can crash loading or merging, or give me an array that breaks the package's rules.
 10. A refused merge changes nothing, not even a spread.
 11. Merging saved bytes gives exactly what loading and then merging would, with the same random numbers.
 12. Bytes that I've saved load in every later version.
+13. Copying leaves my original array as it was.
+14. An estimate that's below both layouts' thresholds keeps its value in a copy, whatever random numbers I supply.
 
 ## Other rules that a user would notice
 The owner has decided these:
@@ -25,6 +28,7 @@ The owner has decided these:
 - The width is 8 bits unless the caller gives another `max_bits`.
 - A spread may err high.
 - Poor random numbers and counts that are merged twice aren't detected. The README's warnings are enough.
+- A load's limit is the caller's word that so much memory is there. Rule 9 doesn't cover running out of memory within it.
 
 These are our choices:
 - Of equally narrow layouts, the most accurate is chosen. A relative error of 0 asks for plain integers, and a negative one or NaN is refused.
@@ -36,3 +40,5 @@ These are our choices:
 - A save is only called too large, or a mismatch, if nothing else is wrong with it. So one that's over the limit is still read to its end.
 - An array has just one acceptable save. The same counts in another order or form are damaged.
 - An infinite allowance for halving loads, since merges can reach it. One that no halvings and merges can give, such as 0.3, is damaged.
+- A copy can't undo rounding. Rules 1 and 5 hold for what's counted in the new layout, and a count that was rounded before keeps its error, even below the new threshold.
+- A copy keeps the original's allowance. It only raises it if the new layout states smaller spreads than the old one, and some counter that isn't full in the copy is inexact. It's then at least a third, so that the copy's save loads.
