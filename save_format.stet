@@ -38,12 +38,10 @@ pub LoadRefusal is Shown {
   }
 }
 
-pub data Header { layout: Layout, size: Size, nonzero_count: u64, halving_variance: F64 }
+pub data Header { layout: Layout, size: Size, nonzero_count: u64, allowance: F64 }
 
 // The rule that every array's allowance keeps.
-pub spec fn Header.has_valid_allowance(self) -> Bool {
-  @halving_variance == 0.0 or @halving_variance >= 0.25
-}
+pub spec fn Header.has_valid_allowance(self) -> Bool { @allowance == 0.0 or @allowance >= 0.25 }
 
 // The memory that the array reports.
 pub fn Header.array_bytes(self) -> Int { (@size * @layout.width()).ceil_div(64) * 8 }
@@ -69,7 +67,7 @@ fn Header.fields(self) -> List<u8> {
   bytes.extend([version, u8(@layout.exponent_bits), u8(@layout.mantissa_bits)])
   bytes.put_le64(u64(@size))
   bytes.put_le64(u64(@nonzero_count))
-  bytes.put_le64(@halving_variance.bits())
+  bytes.put_le64(@allowance.bits())
   bytes
 }
 
@@ -93,9 +91,9 @@ pub fn Header.parse(bytes: [u8]) -> Header fails LoadRefusal {
   if exponent_bits + mantissa_bits > layouts.max_width { fail :damaged }
   size = Size.of(bytes.load_le64(10)) else fail :damaged
   nonzero_count = bytes.load_le64(18)
-  halving_variance = F64.from_bits(bytes.load_le64(26))
-  if nonzero_count > size or not spread.can_come_from_halving(halving_variance) { fail :damaged }
-  Header { layout: Layout { exponent_bits, mantissa_bits }, size, nonzero_count, halving_variance }
+  allowance = F64.from_bits(bytes.load_le64(26))
+  if nonzero_count > size or not spread.can_come_from_halving(allowance) { fail :damaged }
+  Header { layout: Layout { exponent_bits, mantissa_bits }, size, nonzero_count, allowance }
 }
 
 // Checks all of a save, and returns its header and its body.

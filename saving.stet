@@ -16,7 +16,7 @@ pub fn Counters.save_in_pieces<E>(self, write: fn([u8]) fails E) fails E {
     layout: @layout,
     size: @size,
     nonzero_count: @nonzero_count(),
-    halving_variance: @halving_variance,
+    allowance: @allowance,
   }
 
   var writer = Writer.start(header, write)
@@ -101,7 +101,7 @@ pub fn Counters.merge_saved(edit self, bytes: [u8], random: fn() -> u64)
   }
 
   claim every index in 0..@size { @is_full(index) or not (old self).is_full(index) }
-  claim old @halving_variance == 0.0 or @halving_variance >= 0.25
+  claim old @allowance == 0.0 or @allowance >= 0.25
 
   (header, body) = save_format.checked(bytes)
   if header.size != @size { fail Mismatch.different_sizes }
@@ -109,7 +109,7 @@ pub fn Counters.merge_saved(edit self, bytes: [u8], random: fn() -> u64)
 
   var reader = BodyReader(header)
   @add_body(edit reader, body, random)
-  @halving_variance += header.halving_variance
+  @allowance += header.allowance
 }
 
 // Loading adds the saved counts to this. Nothing is then rounded, so any random number will do.
@@ -119,7 +119,7 @@ fn Counters.empty_for(header: Header) -> Counters {
   claim result.size == header.size and result.layout == header.layout
 
   var counters = Counters(header.size, header.layout)
-  counters.halving_variance = header.halving_variance
+  counters.allowance = header.allowance
   counters
 }
 

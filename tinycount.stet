@@ -70,11 +70,11 @@ pub type Counters {
 
   // The most variance that halving odd values may have left in any one counter. It's 0 only if
   // neither this array nor any that was merged into it has been halved.
-  halving_variance: F64 = 0.0,
+  allowance: F64 = 0.0,
 } where size * layout.width() <= 64 * words.size
   claim @words.size == (@size * @layout.width()).ceil_div(64)
   claim every index in 0..@size { code_in(@words, @layout, index) <= full_code(@layout) }
-  claim @halving_variance == 0.0 or @halving_variance >= 0.25
+  claim @allowance == 0.0 or @allowance >= 0.25
 
 spec fn code_in(words: [u64], layout: Layout, index: Int) -> u64 {
   opaque
@@ -117,7 +117,7 @@ pub fn Counters.is_full(self, index: Int) -> Bool {
 // Whether a counter is known never to have been rounded. The claims of the methods that edit
 // counters show when that's still so, and `estimate`'s that only such a counter has a spread of 0.
 pub spec fn Counters.is_exact(self, index: Int) -> Bool {
-  0 <= index < @size and @halving_variance == 0.0 and @get(index) < @layout.exact_up_to()
+  0 <= index < @size and @allowance == 0.0 and @get(index) < @layout.exact_up_to()
 }
 
 // Returns a counter's estimated count, and how far to trust it.
@@ -140,14 +140,14 @@ pub fn Counters.estimate(self, index: Int) -> Estimate {
 fn Counters.variance(self, value: u64) -> F64 {
   proved require value <= @layout.maximum()
 
-  claim if @halving_variance == 0.0 and value < @layout.exact_up_to() {
+  claim if @allowance == 0.0 and value < @layout.exact_up_to() {
     result == 0.0
   } else {
     result >= 0.25 or not spread.fits_an_int(value)
   }
 
-  if @halving_variance == 0.0 { return spread.variance(@layout, value) }
-  spread.variance_after_halving(@layout, value) + @halving_variance
+  if @allowance == 0.0 { return spread.variance(@layout, value) }
+  spread.variance_after_halving(@layout, value) + @allowance
 }
 
 // Adds an amount to a counter. That takes one step and one random number, whatever the amount.
@@ -168,7 +168,7 @@ pub fn Counters.add(edit self, index: Int, amount: u64, random: u64) {
     layouts.rounding_stays_close(@layout, before + amount)
   }
 
-  claim identical(@halving_variance, old @halving_variance)
+  claim identical(@allowance, old @allowance)
 
   claim @size == old @size and @layout == old @layout
   claim every other in 0..@size { other == index or @get(other) == (old self).get(other) }
@@ -198,7 +198,7 @@ pub fn Counters.increment_all(edit self, indexes: [Int], random: fn() -> u64) {
     )
   }
 
-  claim identical(@halving_variance, old @halving_variance)
+  claim identical(@allowance, old @allowance)
 
   // Each increment goes no further than the next value that the counter can show.
   claim every index in 0..@size {
@@ -233,7 +233,7 @@ pub fn Counters.reset(edit self, index: Int) {
   require 0 <= index < @size
 
   claim @get(index) == 0
-  claim identical(@halving_variance, old @halving_variance)
+  claim identical(@allowance, old @allowance)
   claim @size == old @size and @layout == old @layout
   claim every other in 0..@size { other == index or @get(other) == (old self).get(other) }
 
@@ -288,7 +288,7 @@ pub fn Counters.merge(edit self, other: Counters, random: fn() -> u64) fails Mis
     layouts.sums_keep_the_rules(@layout, @code(index), (old self).code(index), other.code(index))
   }
 
-  @halving_variance += other.halving_variance
+  @allowance += other.allowance
 }
 
 // Halves every count, as a way to let old events fade. An odd count goes up or down at random. A
@@ -322,7 +322,7 @@ pub fn Counters.halve_lossy(edit self, random: fn() -> u64) {
 spec fn is_half(half: u64, of: u64) -> Bool { of - 1 <= 2 * half <= of + 1 }
 
 inline fn Counters.halve_counts(edit self, keeps_full: Bool, random: fn() -> u64) {
-  claim @halving_variance >= 0.25
+  claim @allowance >= 0.25
   claim every index in 0..@size {
     if keeps_full and (old self).is_full(index) {
       @is_full(index)
@@ -357,7 +357,7 @@ inline fn Counters.halve_counts(edit self, keeps_full: Bool, random: fn() -> u64
   }
 
   // Halving quarters the variance so far, and being off by a half either way adds a quarter.
-  @halving_variance = @halving_variance / 4.0 + 0.25
+  @allowance = @allowance / 4.0 + 0.25
 }
 
 inline fn Counters.code(self, index: Size) -> u64 {
