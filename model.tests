@@ -27,6 +27,10 @@ pub fn added(layout: Layout, value: u64, amount: u64, random: u64) -> u64 {
   u64(if i128(random) % gap < sum % gap { below + gap } else { below })
 }
 
+pub fn copied(from: Layout, to: Layout, value: u64, random: u64) -> u64 {
+  if value == maximum(from) { maximum(to) } else { added(to, 0, value, random) }
+}
+
 pub fn halved(value: u64, goes_up: Bool) -> u64 {
   if goes_up { value.ceil_div(2) } else { value / 2 }
 }

@@ -23,7 +23,7 @@ import ./proofs/lane_laws
 import ./save_format { BodyReader, Header, Writer }
 import ./spread
 
-part saving, proofs/tinycount
+part copying, saving, proofs/tinycount
 
 pub type Layout = layouts.Layout
 pub type Refusal = layouts.Refusal

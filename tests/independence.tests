@@ -8,7 +8,7 @@ const size = 40
 
 const trials = 256
 
-type Call = increment_all | merge | halve | halve_lossy
+type Call = increment_all | merge | halve | halve_lossy | copy_as
 
 // Makes a call that leaves every count halfway between two values, and returns which went up.
 fn toss_all(call: Call, layout: Layout, edit rng: random.Rng) -> List<Bool> {
@@ -25,6 +25,11 @@ fn toss_all(call: Call, layout: Layout, edit rng: random.Rng) -> List<Bool> {
     :merge => counters.merge(ones, () => rng.next())
     :halve => counters.halve(() => rng.next())
     :halve_lossy => counters.halve_lossy(() => rng.next())
+    :copy_as => {
+      var finer = Counters(size, Layout { exponent_bits: 2, mantissa_bits: 30 })
+      for index in indexes { finer.add(index, start + 1, 0) }
+      counters = finer.copy_as(layout, () => rng.next())
+    }
   }
 
   lower = if start == 1 { 0 } else { start }

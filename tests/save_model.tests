@@ -1,5 +1,5 @@
 // A slow and obvious writer of the README's format, which can also write what no array would, and
-// the arrays that the tests of saving share.
+// the arrays that the tests of saving and copying share.
 import crc
 import random
 import tinycount { Counters, Layout, LoadRefusal }
