@@ -41,4 +41,4 @@ These are our choices:
 - An array has just one acceptable save. The same counts in another order or form are damaged.
 - An infinite allowance for halving loads, since merges can reach it. One that no halvings and merges can give, such as 0.3, is damaged.
 - A copy can't undo rounding. Rules 1 and 5 hold for what's counted in the new layout, and a count that was rounded before keeps its error, even below the new threshold.
-- A copy keeps the original's allowance. It only raises it if the new layout states smaller spreads than the old one, and some counter that isn't full in the copy is inexact. It's then at least a third, so that the copy's save loads.
+- A copy keeps the original's allowance. It only raises it if the new layout states smaller spreads than the old one, and the original has an allowance already, or an inexact count below both maximums. It's then at least a third, so that the copy's save loads.

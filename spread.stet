@@ -38,13 +38,23 @@ pub fn variance_after_halving(layout: Layout, value: u64) -> F64 {
   if value == 0 or layout.exponent_bits == 1 { 0.0 } else { squared_gaps(layout, value) }
 }
 
+// Whether a layout's variances cover those of counts that were kept in another, and the rounding of
+// copying them. Wider gaps do, but a plain integer has no variance, and so needs no cover either.
+pub fn covers(layout: Layout, other: Layout) -> Bool {
+  other.exponent_bits == 1
+    or (layout.exponent_bits > 1 and layout.mantissa_bits <= other.mantissa_bits)
+}
+
+// The allowance that repeated halvings approach. Every allowance from here up can be loaded.
+pub const halving_limit = 1.0 / 3.0
+
 // Whether halvings and merges can leave an array with this allowance. Halvings alone take it from 0
 // toward a third, in fixed steps. Merging two halved arrays gives at least a half, and from there
 // the two can reach any number above a third, even infinity.
 pub fn can_come_from_halving(allowance: F64) -> Bool {
   claim if result { allowance == 0.0 or allowance >= 0.25 }
 
-  if allowance >= 1.0 / 3.0 { return true }
+  if allowance >= halving_limit { return true }
 
   // Each step fills two of a float's 53 bits, so the 27th reaches a third.
   var step = 0.0

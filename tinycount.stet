@@ -68,8 +68,9 @@ pub type Counters {
   // Counter i has the `layout.width()` bits that begin at bit `i * layout.width()`.
   words: List<u64>,
 
-  // The most variance that halving odd values may have left in any one counter. It's 0 only if
-  // neither this array nor any that was merged into it has been halved.
+  // The most variance that halving odd values, or rounding in a less accurate layout, may have left
+  // in any one counter. It's 0 only if neither has happened to this array, or to any that was
+  // merged or copied into it.
   allowance: F64 = 0.0,
 } where size * layout.width() <= 64 * words.size
   claim @words.size == (@size * @layout.width()).ceil_div(64)

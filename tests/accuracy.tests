@@ -124,3 +124,24 @@ test "a byte counts within 23%, so a request for that isn't refused" {
   expect summarize(counters, 683.0).error <= 683.0 * 0.23
   expect Layout.choose(4_000_000_000, 0.23) == counters.layout
 }
+
+test "a copy is unbiased and within its spread, and stays so as it's used and copied back" {
+  layout = Layout { exponent_bits: 5, mantissa_bits: each(1, 2, 4, 11) }
+  var rng = random.new(14), original = sample(3), shard = Counters(sample_size, layout)
+  add_to_all(edit original, 1, 200, edit rng)
+  var copied = original.copy_as(layout, () => rng.next())
+  var summaries: List<Summary> = [summarize(copied, 200.0)]
+
+  add_to_all(edit copied, 1, 20, edit rng)
+  add_to_all(edit shard, 1, 20, edit rng)
+  shard.merge_saved(copied.save(), () => rng.next())
+  summaries.push(summarize(shard, 240.0))
+
+  shard.halve(() => rng.next())
+  summaries.push(summarize(shard, 120.0))
+  summaries.push(summarize(shard.copy_as(original.layout, () => rng.next()), 120.0))
+  for summary in summaries {
+    expect summary.is_unbiased()
+    expect 0.0 < summary.error <= summary.spread
+  }
+}

@@ -88,3 +88,75 @@ test "a copy matches the model, and loads as it was saved, from every layout to 
     }
   }
 }
+
+test "a count that was rounded keeps its spread in a more accurate layout" {
+  copied = holding([12, 2_952_790_016]).copy_as(each(two_bytes, plain_32), () => 0)
+  expect copied.get(0) == 12 and shown(copied)[1] == "2952790016 ± 639004197"
+}
+
+test "a count at the old threshold may have been rounded, so its copy isn't called exact" {
+  var original = Counters(1, byte)
+  original.add(0, 17, 1)
+  expect shown(original.copy_as(plain_32, () => 0)) == ["16 ± 1"]
+}
+
+test "a count that was halved below the threshold keeps its spread, even in a plain integer" {
+  var original = holding([1000])
+  for _ in 0..7 { original.halve(() => 0) }
+  layout = each(two_bytes, Layout { exponent_bits: 1, mantissa_bits: 3 })
+  expect shown(original.copy_as(layout, () => 0)) == ["8 ± 2"]
+}
+
+test "a count that fills the copy's counter doesn't widen the other spreads" {
+  expect shown(holding([12, 1_000_000]).copy_as(short_byte, () => 0)) == ["12", "507904 (full)"]
+}
+
+test "a copy that only has more range has the same spreads" {
+  original = holding([0, 12, 16, 2_952_790_016])
+  copied = original.copy_as(Layout { exponent_bits: 6, mantissa_bits: 3 }, () => 0)
+  expect shown(copied) == shown(original)
+}
+
+fn variance(counters: Counters, index: Int) -> F64 { counters.estimate(index).spread.powi(2) }
+
+// Over both ways that a count may be rounded, the mean variance has to cover the old one and the
+// rounding.
+fn expect_spreads_to_cover(original: Counters, layout: Layout) {
+  down = original.copy_as(layout, () => u64.max_value())
+  up = original.copy_as(layout, () => 0)
+  for index in 0..original.size {
+    if up.is_full(index) { continue }
+    fall = F64(original.get(index) - down.get(index))
+    rise = F64(up.get(index) - original.get(index))
+    odds_up = if fall == 0.0 { 0.0 } else { fall / (fall + rise) }
+    mean = odds_up * variance(up, index) + (1.0 - odds_up) * variance(down, index)
+    expect mean >= (variance(original, index) + fall * rise) * (1.0 - 1e-12)
+  }
+}
+
+test "a copy never leaves the variance understated, from every layout to every other" {
+  layouts = model.all_layouts()
+  from = layouts[each(0..177)]
+  var rng = random.new(from.width())
+  threshold = from.exact_up_to()
+  var originals = [
+    holding([1, threshold], from),
+    holding([threshold + 2, threshold, threshold - 1], from),
+    scattered(12, from, 1.0, edit rng),
+  ]
+
+  for edit original in originals {
+    for _ in 0..3 {
+      for to in layouts { expect_spreads_to_cover(original, to) }
+      original.halve(() => rng.next())
+    }
+  }
+}
+
+test "an infinite allowance carries over, and the copy's save loads" {
+  var original = holding([0])
+  original.halve(() => 0)
+  for _ in 0..1030 { original.merge(copy original, () => 0) }
+  copied = original.copy_as(two_bytes, () => 0)
+  expect Counters.load(copied.save()).estimate(0).spread == F64.infinity()
+}
