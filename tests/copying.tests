@@ -74,7 +74,7 @@ test "an array of no counters copies to one in the new layout" {
 
 test "a copy matches the model, and loads as it was saved, from every layout to every other" {
   layouts = model.all_layouts()
-  from = layouts[each(0..177)]
+  from = layouts[each(0..layouts.size)]
   var rng = random.new(from.width())
   var original = scattered(23, from, 0.9, edit rng)
   for _ in 0..rng.below(3) { original.halve(() => rng.next()) }
@@ -136,7 +136,7 @@ fn expect_spreads_to_cover(original: Counters, layout: Layout) {
 
 test "a copy never leaves the variance understated, from every layout to every other" {
   layouts = model.all_layouts()
-  from = layouts[each(0..177)]
+  from = layouts[each(0..layouts.size)]
   var rng = random.new(from.width())
   threshold = from.exact_up_to()
   var originals = [

@@ -6,6 +6,16 @@ const size = 11
 
 type Index = Int where 0 <= it < size
 
+const layouts: [Layout; 5] = [
+  Layout { exponent_bits: 1, mantissa_bits: 0 },
+  Layout { exponent_bits: 1, mantissa_bits: 6 },
+  Layout { exponent_bits: 2, mantissa_bits: 1 },
+  Layout { exponent_bits: 5, mantissa_bits: 3 },
+  Layout { exponent_bits: 6, mantissa_bits: 7 },
+]
+
+type LayoutIndex = Int where 0 <= it < layouts.size
+
 type Step =
   | add(Index, u8)
   | add_many(Index, u64)
@@ -16,6 +26,7 @@ type Step =
   | save_and_load
   | halve
   | halve_lossy
+  | copy_both(LayoutIndex)
   | swap_arrays
 
 // An array, with the values that the model gives it, and the counts that were never rounded.
@@ -40,6 +51,11 @@ fn Tracked.note_halved(edit self, keeps_full: Bool, goes_up: Bool) {
   for edit value in @values {
     if not keeps_full or value < maximum { value = model.halved(value, goes_up) }
   }
+}
+
+fn Tracked.move_to(edit self, layout: Layout, draw: u64) {
+  for edit value in @values { value = model.copied(@counters.layout, layout, value, draw) }
+  @counters = @counters.copy_as(layout, () => draw)
 }
 
 fn take_step(edit mine: Tracked, edit other: Tracked, step: Step, has_high_draw: Bool) {
@@ -83,6 +99,10 @@ fn take_step(edit mine: Tracked, edit other: Tracked, step: Step, has_high_draw:
       mine.counters.halve_lossy(() => draw)
       mine.note_halved(keeps_full: false, goes_up: has_high_draw)
     }
+    :copy_both(choice) => {
+      mine.move_to(layouts[choice], draw)
+      other.move_to(layouts[choice], draw)
+    }
     :swap_arrays => swap(edit mine, edit other)
   }
 }
@@ -90,12 +110,11 @@ fn take_step(edit mine: Tracked, edit other: Tracked, step: Step, has_high_draw:
 test "any history matches the model, and only a true count is called exact" (
   steps: List<(Step, Bool)>,
 ) {
-  (exponent_bits, mantissa_bits) = each((1, 0), (1, 6), (2, 1), (5, 3), (6, 7))
-  layout = Layout { exponent_bits, mantissa_bits }
-  maximum = model.maximum(layout)
+  layout = layouts[each(0..layouts.size)]
   var mine = Tracked(layout), other = Tracked(layout)
   for (step, has_high_draw) in steps {
     take_step(edit mine, edit other, step, has_high_draw)
+    maximum = model.maximum(mine.counters.layout)
     for index, value in mine.values {
       estimate = mine.counters.estimate(index)
       expect estimate.value == value and estimate.is_full == (value == maximum)
