@@ -37,6 +37,8 @@ fn run(size: Size, layout: Layout) {
     panic("it's a copy")
   })
 
+  narrower = Layout { exponent_bits: 5, mantissa_bits: 0 }
+  time("copy_as", size, () => _ = counters.copy_as(narrower, () => rng.next()))
   time("halve", size, () => counters.halve(() => rng.next()))
   Console.print(
     "  counted {total} of {1000 * size + 2 * additions}, and the last ended at {counters.estimate(size - 1)}"

@@ -1,6 +1,8 @@
-// Saves, loads and merges 300 million counters. test/full_size.sh runs each job as its own process.
+// Saves, loads, merges and copies 300 million counters. test/full_size.sh runs each job as its own
+// process.
 import io
-import tinycount { Counters, Layout }
+import random
+import tinycount { Counters, Estimate, Layout }
 
 const size = 300_000_000
 const byte = Layout { exponent_bits: 5, mantissa_bits: 3 }
@@ -44,15 +46,27 @@ fn use_three() {
   print_how_many(counters, hold: byte.maximum())
 }
 
+fn copy_threes() {
+  var rng = random.new(1), counters = Counters(size, byte)
+  for index in 0..size { counters.add(index, 3, 0) }
+  copied = counters.copy_as(Layout { exponent_bits: 5, mantissa_bits: 1 }, () => rng.next())
+
+  exact_three = Estimate { value: 3, spread: 0.0, is_full: false }
+  var found = 0
+  for index in 0..size { found += Int(copied.estimate(index) == exact_three) }
+  Console.print("{found} show {exact_three}, in {copied.byte_size()} bytes")
+}
+
 fn main() -> u8 {
   match Env.args() {
     ["save", path] => save_ones("{path}")
     ["load", path] => print_how_many(load("{path}"), hold: 1)
     ["merge", path] => merge_whole("{path}")
     ["three"] => use_three()
+    ["copy"] => copy_threes()
     ["limit"] => Console.print("{Counters.load(Counters(1 << 30, byte).save()).byte_size()} load")
     else => {
-      Log.line("usage: full_size save FILE | load FILE | merge FILE | three | limit")
+      Log.line("usage: full_size save FILE | load FILE | merge FILE | three | copy | limit")
       return 2
     }
   }

@@ -40,6 +40,7 @@ fn use_a_file(counters: Counters) {
 fn main() {
   var rng = random.new(1), counters = Counters(100, Layout.choose(4_000_000_000, 0.25))
   counters.add(7, 4, rng.next())
+  counters = counters.copy_as(Layout.choose(500_000, 0.16), () => rng.next())
   Console.print("{counters.estimate(7)}")
 
   use_generator(edit counters, () => rng.next())

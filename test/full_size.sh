@@ -1,5 +1,6 @@
 #!/bin/sh
-# Saves, loads and merges 300 million counters, and loads the most that the default limit allows.
+# Saves, loads, merges and copies 300 million counters, and loads the most that the default limit
+# allows.
 set -eu
 
 cd "$(dirname "$0")/.."
@@ -15,6 +16,7 @@ cd "$scratch"
   ./full_size load ones
   ./full_size merge ones
   timeout 120 ./full_size three
+  ./full_size copy
   ./full_size limit
 } > printed
 
@@ -25,6 +27,7 @@ diff - printed <<'END'
 the saved array is too large: it needs 300000000 bytes of memory
 3 of 300000000 hold 1
 3 of 300000000 hold 16106127360
+300000000 show 3, in 225000000 bytes
 1073741824 load
 END
 echo "full_size: passed"
