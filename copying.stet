@@ -6,13 +6,66 @@ part of tinycount
 // past the new maximum too. A more accurate layout can't undo earlier rounding, so the copy's
 // spreads include it.
 pub fn Counters.copy_as(self, layout: Layout, random: fn() -> u64) -> Counters {
+  claim result.size == @size and result.layout == layout
+  claim if layout == @layout { identical(result, self) }
+  claim every index in 0..@size {
+    if @is_full(index) {
+      result.is_full(index)
+    } else {
+      layout.may_round(@get(index), to: result.get(index))
+    }
+  } by {
+    layouts.values_need_no_rounding(@layout, @code(index))
+  }
+
+  claim every index in 0..@size {
+    if @get(index) < min(@layout.exact_up_to(), layout.exact_up_to()) {
+      result.get(index) == @get(index)
+    }
+  }
+
+  // No estimate is passed off as exact, and an array of exact counts loses nothing that fits.
+  claim every index in 0..@size {
+    if result.is_exact(index) { @is_exact(index) and result.get(index) == @get(index) }
+  }
+
+  claim if (every index in 0..@size { @is_exact(index) }) {
+    every index in 0..@size {
+      result.is_exact(index) == (@get(index) < layout.exact_up_to())
+    }
+  }
+
   if layout == @layout { return self }
 
+  proof layouts.threshold_is_in_range(layout)
+  proof layouts.threshold_is_in_range(@layout)
   var copied = Counters(@size, layout), largest = u64(0)
   for index in 0..@size {
+    invariant copied.size == @size and copied.layout == layout
+    invariant every i in 0..index {
+      layouts.is_copy(
+        layout,
+        code_in(copied.words, layout, i),
+        @layout,
+        code_in(@words, @layout, i),
+      )
+    }
+
+    invariant largest <= @layout.maximum()
+    invariant if (every i in 0..@size { @is_exact(i) }) { largest < @layout.exact_up_to() }
+    invariant every i in 0..index {
+      @is_full(i) or @get(i) >= layout.maximum() or @get(i) <= largest
+    }
+
     count = if @is_full(index) { layout.maximum() } else { @get(index) }
-    copied.set_code(index, layouts.added(layout, 0, count, random()))
+    draw = random()
+    proof layouts.added_is_copy(layout, @layout, @code(index), draw)
+    copied.set_code(index, layouts.added(layout, 0, count, draw))
     if count < layout.maximum() { largest = max(largest, count) }
+  }
+
+  prove every i in 0..@size { layouts.may_copy(@layout, @get(i), layout, copied.get(i)) } by {
+    unfold layouts.is_copy(layout, copied.code(i), @layout, @code(i))
   }
 
   copied.allowance = @allowance_in(layout, largest)
@@ -23,10 +76,16 @@ pub fn Counters.copy_as(self, layout: Layout, random: fn() -> u64) -> Counters {
 fn Counters.allowance_in(self, layout: Layout, largest: u64) -> F64 {
   proved require largest <= @layout.maximum()
 
-  variance = @variance(largest)
-  if variance == 0.0 or spread.covers(layout, @layout) { return @allowance }
+  claim result == 0.0 or result >= 0.25
+  claim (result == 0.0)
+    == (@allowance == 0.0 and (largest < @layout.exact_up_to() or spread.covers(layout, @layout)))
+
+  are_exact = @allowance == 0.0 and largest < @layout.exact_up_to()
+  if are_exact or spread.covers(layout, @layout) { return @allowance }
 
   // What the new layout leaves out grows with the count, so this is enough for the smaller ones.
-  missing = variance - spread.variance_after_halving(layout, largest)
-  max(missing, spread.halving_limit)  // A smaller allowance might be refused by a load.
+  missing = @variance(largest) - spread.variance_after_halving(layout, largest)
+
+  // Below this limit, a load only accepts the allowances that halvings give.
+  if missing > spread.halving_limit { missing } else { spread.halving_limit }
 }

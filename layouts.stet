@@ -264,6 +264,21 @@ pub spec fn is_sum(layout: Layout, code: u64, mine: u64, theirs: u64) -> Bool {
     and value_of(layout, code) >= max(value_of(layout, mine), value_of(layout, theirs))
 }
 
+// The rules for a counter's value in a copy.
+pub spec fn may_copy(from: Layout, before: u64, to: Layout, after: u64) -> Bool {
+  if before == from.maximum() { return after == to.maximum() }
+  to.may_round(before, to: after)
+    and (before < to.maximum() or after == to.maximum())
+    and (if before <= to.exact_up_to() { after == before } else { after >= to.exact_up_to() })
+}
+
+// Whether copying a counter from another layout may give this code.
+pub spec fn is_copy(layout: Layout, code: u64, from: Layout, original: u64) -> Bool {
+  opaque
+
+  may_copy(from, value_of(from, original), layout, value_of(layout, code))
+}
+
 // Whether a number of increments may give this code. Each one advances it by at most 1, and always
 // does below the threshold.
 pub spec fn is_incremented(layout: Layout, code: u64, before: u64, times: Int) -> Bool {

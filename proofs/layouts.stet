@@ -177,7 +177,7 @@ pub proof fn added_is_sum(layout: Layout, mine: u64, theirs: u64, random: u64) {
   rounding_laws(layout, theirs, count, random)
 }
 
-proof fn values_need_no_rounding(layout: Layout, code: u64) {
+pub proof fn values_need_no_rounding(layout: Layout, code: u64) {
   spec value = value_of(layout, code)
 
   require code <= full_code(layout)
@@ -262,4 +262,21 @@ pub proof fn sum_of_nothing(layout: Layout, code: u64, mine: u64, theirs: u64) {
   claim if mine == 0 and theirs == 0 { code == 0 }
 
   around_the_threshold(layout, code)
+}
+
+pub proof fn threshold_is_in_range(layout: Layout) {
+  claim 0 < layout.exact_up_to() <= layout.maximum()
+
+  around_the_threshold(layout, full_code(layout))
+}
+
+pub proof fn added_is_copy(layout: Layout, from: Layout, original: u64, random: u64) {
+  spec count = if original == full_code(from) { layout.maximum() } else { value_of(from, original) }
+
+  require original <= full_code(from)
+
+  claim is_copy(layout, added(layout, 0, count, random), from, original)
+
+  values_rise(from, original, full_code(from))
+  rounding_stays_close(layout, count)
 }

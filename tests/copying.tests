@@ -139,9 +139,11 @@ test "a copy never leaves the variance understated, from every layout to every o
   from = layouts[each(0..layouts.size)]
   var rng = random.new(from.width())
   threshold = from.exact_up_to()
+  last = from.maximum() - u64(model.gap_at(from, from.maximum() - 1))
   var originals = [
     holding([1, threshold], from),
     holding([threshold + 2, threshold, threshold - 1], from),
+    holding([last, last / 2, threshold], from),
     scattered(12, from, 1.0, edit rng),
   ]
 
