@@ -266,8 +266,6 @@ pub proof fn sum_of_nothing(layout: Layout, code: u64, mine: u64, theirs: u64) {
 
 pub proof fn threshold_is_in_range(layout: Layout) {
   claim 0 < layout.exact_up_to() <= layout.maximum()
-
-  around_the_threshold(layout, full_code(layout))
 }
 
 pub proof fn added_is_copy(layout: Layout, from: Layout, original: u64, random: u64) {
