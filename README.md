@@ -31,6 +31,7 @@ In demo/main.stet, two servers exchange their counts as bytes, merge them and ha
 | `get(index)`, `is_full(index)` | Return the estimated count, and whether it has reached the maximum. |
 | `estimate(index)` | Returns `value`, `is_full` and `spread`, which is one standard deviation. That's 0 only for an exact count, and infinite for a full counter. |
 | `merge(other, () => random)` | Adds another array's counts. It fails, and changes nothing, if the size or layout differs. |
+| `copy_as(layout, () => random)` | Returns a new array with the same counts in any layout. It's the way to merge different layouts. |
 | `halve(() => random)` | Halves every count. Full counters stay full, and `halve_lossy` halves those too. |
 | `reset(index)` | Sets a counter to 0. |
 | `save()`, `save_in_pieces(piece => …)` | Return the array as bytes, or hand them out in pieces of at most 1 MiB. |
@@ -39,6 +40,19 @@ In demo/main.stet, two servers exchange their counts as bytes, merge them and ha
 | `merge_saved(bytes, () => random)` | Does just what `load` and then `merge` would, with no second array and no limit. If few saved counters are above 0, its time follows their number. |
 
 An index that's out of range panics.
+
+## Changing the layout
+Merging different layouts directly is refused, so copy one array into the other's layout first:
+```stet
+converted = theirs.copy_as(mine.layout, () => rng.next())
+mine.merge(converted, () => rng.next())
+```
+
+Each count keeps its index. One that falls between two of the new layout's values goes to one of them at random, as in `add`, and one that reaches the new maximum is full. The original is left as it was, and the copy is an ordinary array.
+
+More bits can't bring back what the old layout lost:
+- **A full counter stays full,** at the new maximum, which may be far above its true count. To have it count on from a number of your choice, `reset` it in the copy and `add` that.
+- **A rounded count keeps its error,** whatever the new layout's `exact_up_to()` and `relative_error()` say. Counters have no room for their own history, so a more accurate copy widens all of its spreads by what its largest count needs. Copy the first example into 5 + 11, and its 12 is still 12, but with a spread of over 600 million. That passes on in merges, and halves with each halving. It doesn't happen if every count is exact, or if the new layout has no more mantissa bits and at least 2 exponent bits. So if the spreads of small counts matter, merge in the less accurate layout.
 
 ## Saving and loading
 ```stet
@@ -80,7 +94,7 @@ This is version 1, which later versions of the package will still load. Numbers 
 | 9 | 1 | Mantissa bits `m`. The width `w = e + m` is at most 32 |
 | 10 | 8 | The number of counters `n`, at most 2^56 |
 | 18 | 8 | The number `k` of counters that aren't 0, at most `n` |
-| 26 | 8 | The allowance for halving, as an IEEE 754 double |
+| 26 | 8 | The allowance for halving and copying, as an IEEE 754 double |
 | 34 | 4 | The checksum of bytes 0 to 33 |
 | 38 | `b` | The body |
 | 38 + `b` | 4 | The checksum of bytes 0 to 33 followed by the body. It leaves out bytes 34 to 37 |
@@ -93,7 +107,7 @@ This is version 1, which later versions of the package will still load. Numbers 
 - If `12k < M`, it's sparse: an entry for each counter that isn't 0, with its index in 8 bytes and then its code in 4. Indexes count from 0, rise strictly, and are below `n`.
 - Otherwise it's packed: one number of `M` bytes, the sum of each counter `i`'s code times `2^(i × w)`. So the bits after the last counter are 0. Exactly `k` of the codes aren't 0.
 
-**The allowance** is a variance that's added to every estimate's. It starts at 0, a halving turns `v` into `v / 4 + 0.25`, and a merge adds the other array's. So it's +0, or one of the numbers that halvings alone give (0.25, 0.3125, 0.328125 and so on), or anything from the double nearest 1/3 up to and including infinity.
+**The allowance** is a variance that's added to every estimate's. It starts at 0, a halving turns `v` into `v / 4 + 0.25`, and a merge adds the other array's. A copy has the original's, or one of at least 1/3. So it's +0, or one of the numbers that halvings alone give (0.25, 0.3125, 0.328125 and so on), or anything from the double nearest 1/3 up to and including infinity.
 
 **A reader** gives the first of these refusals that applies:
 1. Not a save, if any of the first 7 bytes is there and wrong.
@@ -123,7 +137,7 @@ The relative error bounds the standard deviation, so one estimate can be further
 
 Estimates are right on average until counters fill, and a counter can fill by chance before its true count reaches the maximum. Near the maximum, about half do. `halve` leaves those full, so in an array that's halved again and again they pile up. Ask for several times your largest count, and far more with under 3 mantissa bits, or age the array with `halve_lossy`. That has its own cost: the spread of a counter that was full leaves out what it missed.
 
-The spread assumes that you counted by ones, so it errs high after large additions, and in an array that has been halved. `reset` doesn't clear an array's allowance for halving, and each merge passes it on, so to start over, make a new array.
+The spread assumes that you counted by ones, so it errs high after large additions, and in an array that has been halved or copied into a more accurate layout. `reset` doesn't clear an array's allowance for those, and each merge passes it on, so to start over, make a new array.
 
 ## Speed
 bench/main.stet times 300 million one-byte counters (300 MB). On one core of a virtual machine, it took about:
@@ -132,7 +146,7 @@ bench/main.stet times 300 million one-byte counters (300 MB). On one core of a v
 |-:|-:|-:|-:|-:|-:|
 | 10 ns | 90 ns | 17 ns | 2 ns | 5 ns | 1 ns |
 
-Saving or loading those counters in pieces takes about a second, and under 1 MiB beyond the array.
+Saving or loading those counters in pieces takes about a second, and under 1 MiB beyond the array. Copying them into another layout takes about three seconds, and under 1 MiB beyond the two arrays.
 
 ## What's proved
 These hold for every layout, size and sequence of random numbers, in calls that return.
@@ -142,6 +156,9 @@ These hold for every layout, size and sequence of random numbers, in calls that 
 - `add` and `merge` fill a counter whose sum reaches the maximum. They, `increment_all` and `halve` leave a full one full. A counter says that it's full exactly when it's at the maximum, and its spread is then infinite.
 - `halve` halves every estimate that isn't full, and `halve_lossy` every estimate, rounding an odd one up or down.
 - `merge` is refused exactly when the size or the layout differs, and then nothing changes, not even a spread.
+- A copy has the original's size and the layout that you asked for. In the array's own layout, it's identical. The compiler doesn't let `copy_as` change the original.
+- In a copy, an estimate that's below both layouts' thresholds keeps its value, and a full counter is full. Any other becomes one of the two new values on either side of it, or is full if it reaches the new maximum.
+- A copy's count is only exact if the original's was, and has the same value. If all of the original's are exact, those below the new threshold stay so.
 - An estimate below 2^63 has a spread of 0 only if its count is exact. No spread in that range is 0 after a halving, or after merging with a halved array.
 - A chosen layout fits `max_bits`, its stated maximum and error meet the request, and no narrower layout's do. A valid request is refused only if no layout that fits meets it. A refusal gives the true reason, and the fewest bits that would do by those stated figures.
 - No bytes make `load`, `load_in_pieces` or `merge_saved` panic, or keep `load` or `merge_saved` from ending. `save` doesn't panic either.
@@ -150,22 +167,23 @@ These hold for every layout, size and sequence of random numbers, in calls that 
 - A refused `merge_saved` changes nothing, not even a spread. One that succeeds lowers no estimate, leaves full counters full, and doesn't clear the array's allowance.
 - None of the package's own indexing or arithmetic can panic, and `increment_all` doesn't if its indexes are in range. That leaves out running out of memory.
 
-The claims are in tinycount.stet, saving.stet, layouts.stet and proved.stet. A call that takes a generator or a source of pieces is proved for one that plays back any list (proved.stet), and not again for yours.
+The claims are in tinycount.stet, copying.stet, saving.stet, layouts.stet and proved.stet. A call that takes a generator or a source of pieces is proved for one that plays back any list (proved.stet), and not again for yours.
 
 ## What's checked at run time
 That your indexes are in range. `increment_all` checks each as it reaches it, which is the one `panic` that `stet add` reports. The loop that it says may not end is `load_in_pieces`, reading for as long as you give it empty pieces.
 
 ## What's only tested
 - That `maximum()` and `exact_up_to()` are the right numbers for a layout, since the proofs take them as stated. They're compared with a plain model in all 177 layouts.
-- Which way `merge`, `increment_all` and the halvings round. Each is compared with the model in all layouts, and generated sequences of all the calls in five layouts.
+- Which way `merge`, `increment_all`, `copy_as` and the halvings round. Each is compared with the model in all layouts, and generated sequences of all the calls in five layouts.
 - That each counter is rounded independently of the others.
 - That estimates are unbiased, and that the spread covers the real error. That's tested by summing over all outcomes of small steps, and on samples of 4,000 counters.
 - That `relative_error()` covers the real error and isn't much more, since the proofs take it as stated too. It's compared with the exact error of counting by ones in layouts of up to a byte, and with the model's gaps in all layouts.
 - The size of a spread, and that it isn't 0 for an estimate from 2^63 up. It's compared with the model in all layouts.
+- That a copy's spreads cover the original's and the new rounding, and that its save loads. Both are tried from every layout to every other.
 - That every call panics on an index that's out of range.
 - That the most accurate of equally narrow layouts is chosen.
 - That an array loads just as it was saved, whole or in pieces, and that `merge_saved` gives what loading and merging would, and draws the same random numbers. Both are tried in all layouts, and in generated sequences of calls.
 - That a save has the format and size above, which is compared with a separate writer in all layouts. Also the size of its pieces, and that your own failure stops a save or a load.
 - Which bytes are refused, and why. That's tried on every beginning and every one-byte change of four small saves, and on impossible contents with the right checksums.
-- That 300 million counters save, load and merge, and that merging a few doesn't go through them all (test/full_size.sh). Their memory was measured by hand.
+- That 300 million counters save, load, merge and copy, and that merging a few doesn't go through them all (test/full_size.sh). Their memory was measured by hand.
 - That another project can add the package and be released (test/as_a_user.sh).

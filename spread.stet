@@ -30,7 +30,7 @@ pub fn variance(layout: Layout, value: u64) -> F64 {
 // The same for a counter that may have been halved, apart from the rounding of odd values. A small
 // value may then be what's left of a large and inexact one, so this has no exact range. It's at
 // least the sum above, and falls to a quarter when the value is halved, just as the real variance
-// does.
+// does. It's used in any array that has an allowance, even if that came from a copy.
 pub fn variance_after_halving(layout: Layout, value: u64) -> F64 {
   claim if fits_an_int(value) { 0.0 <= result <= 1e40 }
 
