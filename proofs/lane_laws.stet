@@ -69,7 +69,7 @@ pub proof fn no_carry(a: u64, b: u64, factor: Int, width: FieldWidth, count: Int
 
   // Split each word into its first lane and the rest, which don't carry either.
   first_lane(a, width)
-  first_lane(b, width)  // The same for b.
+  first_lane(b, width)                                       // The same for b.
   rest_fits(a, lane(a, width, 0), a >> width, width, count)  // The rest has one lane fewer.
   rest_fits(b, lane(b, width, 0), b >> width, width, count)  // The same for b.
   prove every i in 0..count - 1 {
