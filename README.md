@@ -149,23 +149,40 @@ bench/main.stet times 300 million one-byte counters (300 MB). On one core of a v
 Saving or loading those counters in pieces takes about a second, and under 1 MiB beyond the array. Copying them into another layout takes about three seconds, and under 1 MiB beyond the two arrays.
 
 ## What's proved
-These hold for every layout, size and sequence of random numbers, in calls that return.
-- New counters are 0, with a spread of 0. `add`, `increment_all` and `merge` are exact while the sum is within `exact_up_to()`, and never lower an estimate.
-- Past that threshold, and short of the maximum, `add` and `merge` give one of the two values on either side of the sum, within one part in 2^`mantissa_bits` of it. `add` goes up just when its random number, modulo the gap between those values, is less than the sum's distance from the lower one. `increment_all` advances a counter by at most as many values as it has increments.
-- `add` and `reset` change no other counter, `increment_all` changes only those that it's given, and `merge` leaves a counter alone where the other array has 0.
-- `add` and `merge` fill a counter whose sum reaches the maximum. They, `increment_all` and `halve` leave a full one full. A counter says that it's full exactly when it's at the maximum, and its spread is then infinite.
+These hold for every layout, size and sequence of random numbers, in calls that return. The proofs take a layout's `maximum()`, `exact_up_to()` and `relative_error()` as stated, and assume that memory doesn't run out.
+
+**Counting, merging and halving**
+- New counters are 0. `add`, `increment_all` and `merge` are exact while the sum is within `exact_up_to()`, and never lower an estimate.
+- Past that threshold, and short of the maximum, `add` and `merge` give one of the two values on either side of the sum, within one part in 2^`mantissa_bits` of it. Each increment in `increment_all` goes no further than the next value.
+- `add` rounds fairly: if the sum is a quarter of the way to the next value, a quarter of all random numbers send it up.
+- `add` and `reset` change no other counter, `increment_all` changes only those that it's given, and `merge` keeps a counter's value where the other array has 0.
+- `add` and `merge` fill a counter whose sum reaches the maximum. They, `increment_all` and `halve` leave a full one full. `is_full` is true exactly when a counter is at the maximum.
 - `halve` halves every estimate that isn't full, and `halve_lossy` every estimate, rounding an odd one up or down.
 - `merge` is refused exactly when the size or the layout differs, and then nothing changes, not even a spread.
+
+**Copying**
 - A copy has the original's size and the layout that you asked for. In the array's own layout, it's identical. The compiler doesn't let `copy_as` change the original.
-- In a copy, an estimate that's below both layouts' thresholds keeps its value, and a full counter is full. Any other becomes one of the two new values on either side of it, or is full if it reaches the new maximum.
-- A copy's count is only exact if the original's was, and has the same value. If all of the original's are exact, those below the new threshold stay so.
-- An estimate below 2^63 has a spread of 0 only if its count is exact. No spread in that range is 0 after a halving, or after merging with a halved array.
-- A chosen layout fits `max_bits`, its stated maximum and error meet the request, and no narrower layout's do. A valid request is refused only if no layout that fits meets it. A refusal gives the true reason, and the fewest bits that would do by those stated figures.
-- No bytes make `load`, `load_in_pieces` or `merge_saved` panic, or keep `load` or `merge_saved` from ending. `save` doesn't panic either.
-- Whatever the bytes, an array that's loaded or merged into has no counter past its maximum, and no allowance that's negative or NaN. So all of this list holds for it too.
+- An estimate that's below both layouts' thresholds keeps its value. A counter that's full, or that reaches the new maximum, is full at that maximum. Any other becomes one of the two new values on either side of it.
+
+**Spreads**
+- A new counter's spread is 0, and a full counter's is infinite.
+- An estimate below 2^63 has a spread of 0 only if its count is exact, after any use of `add`, `increment_all`, `merge` and `copy_as`. None has a spread of 0 after a halving, or after a `merge` with a halved array.
+- If all of an array's spreads are 0, they stay 0 in a copy, for the counts below the new threshold.
+
+**Choosing a layout**
+- A chosen layout fits `max_bits` and meets the request, and no narrower layout does.
+- A valid request is refused only if no layout that fits meets it. A refusal gives the true reason, and the fewest bits that would do.
+
+**Saved bytes**
+
+These rules are about safety. It's only tested that a good save is accepted, and that its counts and spreads carry over in a load or in `merge_saved`.
+- No bytes make `load`, `load_in_pieces` or `merge_saved` panic, or keep `load` or `merge_saved` from ending.
+- Whatever the bytes, an array that's loaded or merged into has no counter past its maximum, and later calls on it keep the rules above.
 - A loaded array's `byte_size()` is within `max_bytes`, and a refusal as too large names more than that.
-- A refused `merge_saved` changes nothing, not even a spread. One that succeeds lowers no estimate, leaves full counters full, and doesn't clear the array's allowance.
-- None of the package's own indexing or arithmetic can panic, and `increment_all` doesn't if its indexes are in range. That leaves out running out of memory.
+- A refused `merge_saved` changes nothing, not even a spread. One that succeeds lowers no estimate, and leaves full counters full.
+
+**Panics**
+- None of the package's own indexing or arithmetic can panic, so long as the indexes that you give it are in range.
 
 The claims are in tinycount.stet, copying.stet, saving.stet, layouts.stet and proved.stet. A call that takes a generator or a source of pieces is proved for one that plays back any list (proved.stet), and not again for yours.
 
@@ -173,17 +190,19 @@ The claims are in tinycount.stet, copying.stet, saving.stet, layouts.stet and pr
 That your indexes are in range. `increment_all` checks each as it reaches it, which is the one `panic` that `stet add` reports. The loop that it says may not end is `load_in_pieces`, reading for as long as you give it empty pieces.
 
 ## What's only tested
-- That `maximum()` and `exact_up_to()` are the right numbers for a layout, since the proofs take them as stated. They're compared with a plain model in all 177 layouts.
+- That `maximum()` and `exact_up_to()` are the right numbers for a layout. They're compared with a plain model in all 177 layouts.
 - Which way `merge`, `increment_all`, `copy_as` and the halvings round. Each is compared with the model in all layouts, and generated sequences of all the calls in five layouts.
 - That each counter is rounded independently of the others.
 - That estimates are unbiased, and that the spread covers the real error. That's tested by summing over all outcomes of small steps, and on samples of 4,000 counters.
-- That `relative_error()` covers the real error and isn't much more, since the proofs take it as stated too. It's compared with the exact error of counting by ones in layouts of up to a byte, and with the model's gaps in all layouts.
+- That `relative_error()` covers the real error and isn't much more. It's compared with the exact error of counting by ones in layouts of up to a byte, and with the model's gaps in all layouts.
 - The size of a spread, and that it isn't 0 for an estimate from 2^63 up. It's compared with the model in all layouts.
 - That a copy's spreads cover the original's and the new rounding, and that its save loads. Both are tried from every layout to every other.
+- How an estimate or a refusal prints.
 - That every call panics on an index that's out of range.
 - That the most accurate of equally narrow layouts is chosen.
 - That an array loads just as it was saved, whole or in pieces, and that `merge_saved` gives what loading and merging would, and draws the same random numbers. Both are tried in all layouts, and in generated sequences of calls.
 - That a save has the format and size above, which is compared with a separate writer in all layouts. Also the size of its pieces, and that your own failure stops a save or a load.
 - Which bytes are refused, and why. That's tried on every beginning and every one-byte change of four small saves, and on impossible contents with the right checksums.
+- That a save over `max_bytes` is refused before its array takes any memory.
 - That 300 million counters save, load, merge and copy, and that merging a few doesn't go through them all (test/full_size.sh). Their memory was measured by hand.
 - That another project can add the package and be released (test/as_a_user.sh).
