@@ -22,3 +22,22 @@ README.md or NOTES.md names each of these, so they aren't bugs, but they could h
 
 ### What's called proved
 README.md said that all of its proved rules hold for a loaded array, which included "a spread of 0 only if its count is exact". In a scratch copy, I had loading and `merge_saved` drop the saved allowance, so that halved counts passed as exact. Every claim still proved, and tests failed. The claims would also let `merge_saved` add nothing, or a load refuse everything. The committed code gets all of that right, but it's only tested.
+
+## 2027-01-07, a second review, at 6e90182
+**No bug found.**
+
+### What I tried
+I called the package from other projects, in ways that the review above didn't.
+- **Exact odds in place of samples.** I followed every outcome, down to odds of 10^-24, of 20,000 random histories of additions, halvings, copies and merges, in 6 + 0 to 6 + 4 and 1 + 31. Each array had one counter, so that no larger neighbor could pad a copy's spread. At none of 1.4 million steps was there a bias, an understated spread or a false spread of 0. Additions and merges stayed within `relative_error()`.
+- **Past 2^32 counters and 4 GiB.** 4,400,000,003 counters were counted, halved, copied, saved in both forms, loaded whole and in pieces, and merged from their saves. The totals were right, as were the counts on each side of indexes 2^31 and 2^32. Python's zlib agreed with the packed save's checksums.
+- **Every kind of build.** Development, optimized, release, JavaScript and Wasm builds printed the same estimates, spreads and checksums of saves in all 177 layouts. They also gave the same answers for forged sizes from 2^31 to 2^63, and for allowances such as NaN and -0.
+- **The README's code for files.** It read through a link and a slow named pipe, while two other processes saved, and after writers were killed. Each load gave one whole array. A file that was empty, cut short, doubled or torn by overwriting was refused.
+- **Eight tasks sharing an array,** which counted and merged good and bad saves. No count was lost. I also merged an array into itself.
+- **Times in nine layouts from 1 to 32 bits,** with one index repeated 20 million times, pieces of one byte and one huge piece. No call on 20 million counters took over 0.4 s.
+
+### For the owner to decide
+These aren't bugs, since README.md or NOTES.md covers each, but they could hurt a user. The five above still stand. The worst of these is first.
+1. **The README's fixed seed ruins counts that are saved between runs.** Its first example has `random.new(1)`. With that seed, run a program 300 times that loads a 5 + 3 array, adds 1 and saves it. It shows `16 ± 1`, and with a seed of 3, `1024 ± 207`. You've decided that warnings are enough. But they only say "fresh" and "different seeds" for merged arrays, and not that each run needs a new seed.
+2. **Copying to fewer bits fills counters that are within the requested range.** Copy 100,000 exact counts of 2.5 billion from 1 + 31 into `Layout.choose(3_000_000_000, 0.5)`, and 32,794 are full after that one call. The ticket asks for this rounding. `halve` then never lowers them, and a later copy for more range leads to item 1 above.
+3. **An estimate that's too low also has too small a spread.** The spread comes from the estimate, so it's only right on average. I counted to 1,000 by ones in 100,000 counters. The true count was over three spreads above the estimate in 1.3% of them in 5 + 3, 2.6% in 5 + 1 and 6.7% in 5 + 0, and never that far below. The lowest in 5 + 3 showed `416 ± 87`. Someone who takes three spreads as an upper bound would expect about 0.1%.
+4. **One count of exactly the threshold makes a whole copy inexact.** Copy 0, 12 and 16 from 5 + 3 into 5 + 11, and they show `0 ± 1`, `12 ± 1` and `16 ± 1`. Add 4,000 to the first, and it shows `4000 ± 52`. With 15 in place of 16, all are exact. The README says that this doesn't happen "if every count is exact", and that 5 + 3 is exact up to 16. Only NOTES.md explains why a 16 has a spread.
