@@ -1,9 +1,8 @@
 import random
 import tinycount { Counters, Layout }
 import ../model
-import ./save_model { byte, holding, scattered, shown }
+import ./save_model { byte, holding, scattered, shown, two_bytes }
 
-const two_bytes = Layout { exponent_bits: 5, mantissa_bits: 11 }
 const short_byte = Layout { exponent_bits: 4, mantissa_bits: 4 }
 const plain_32 = Layout { exponent_bits: 1, mantissa_bits: 31 }
 

@@ -6,6 +6,7 @@ import tinycount { Counters, Layout, LoadRefusal }
 import ../model
 
 pub const byte = Layout { exponent_bits: 5, mantissa_bits: 3 }
+pub const two_bytes = Layout { exponent_bits: 5, mantissa_bits: 11 }
 
 pub data Save {
   version: u8 = 1,
@@ -102,6 +103,10 @@ pub fn shown(counters: Counters) -> List<Text> {
 }
 
 pub fn five_counters() -> Counters { holding([0, 12, 16, 2_952_790_016, 20_000_000_000]) }
+
+pub fn more_accurate_copy() -> Counters {
+  holding([0, 12, 1024, 2_952_790_016]).copy_as(two_bytes, () => 0)
+}
 
 // One is packed, one is sparse and halved, and two have no body.
 pub fn small_saves() -> List<List<u8>> {

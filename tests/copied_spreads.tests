@@ -1,0 +1,36 @@
+// The spreads of counts that have been copied into a more accurate layout.
+import tinycount { Counters }
+import ./save_model { byte, holding, more_accurate_copy, shown, two_bytes }
+
+test "a large count doesn't widen the other spreads, in a copy, its save or a copy back" {
+  copied = more_accurate_copy()
+  expect shown(copied) == ["0", "12", "1024 ± 207", "2952790016 ± 639004197"]
+  expect shown(Counters.load(copied.save())) == shown(copied)
+  expect shown(copied.copy_as(byte, () => 0)) == shown(copied)
+}
+
+test "nor does it widen those of an array that the copy is merged into" {
+  var mine = holding([100, 3, 0, 0], two_bytes), by_bytes = holding([100, 3, 0, 0], two_bytes)
+  mine.merge(more_accurate_copy(), () => 0)
+  by_bytes.merge_saved(more_accurate_copy().save(), () => 0)
+  expect mine.get(0) == 100 and mine.estimate(0).spread <= 20.0
+  expect shown(mine)[1] == "15" and by_bytes == mine
+}
+
+test "halvings fade what a copy inherited" {
+  var copied = more_accurate_copy()
+  copied.halve(() => 0)
+  expect copied.get(1) == 6 and 0.0 < copied.estimate(1).spread <= 2.0
+
+  for _ in 0..39 { copied.halve(() => 0) }
+  copied.add(0, 4000, 0)
+  expect copied.estimate(0).spread <= 52.0
+}
+
+test "a count at the old threshold leaves the others exact, and later counts outweigh it" {
+  var copied = holding([0, 12, 16]).copy_as(two_bytes, () => 0)
+  expect shown(copied) == ["0", "12", "16 ± 1"]
+
+  copied.add(0, 4000, 0)
+  expect copied.estimate(0).spread <= 52.0
+}
