@@ -24,15 +24,13 @@ pub fn Counters.copy_as(self, layout: Layout, random: fn() -> u64) -> Counters {
     }
   }
 
-  // No estimate is passed off as exact, and an array of exact counts loses nothing that fits.
+  // No estimate is passed off as exact, and an exact count that fits stays so, whatever the others.
   claim every index in 0..@size {
     if result.is_exact(index) { @is_exact(index) and result.get(index) == @get(index) }
   }
 
-  claim if (every index in 0..@size { @is_exact(index) }) {
-    every index in 0..@size {
-      result.is_exact(index) == (@get(index) < layout.exact_up_to())
-    }
+  claim every index in 0..@size {
+    if @is_exact(index) { result.is_exact(index) == (@get(index) < layout.exact_up_to()) }
   }
 
   if layout == @layout { return self }

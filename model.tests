@@ -47,6 +47,24 @@ pub fn variance(layout: Layout, count: u64) -> F64 {
   sum
 }
 
+// The variance that a layout with enough range states for a value, in an array that has never been
+// copied, and has this allowance for halving.
+pub fn stated_variance(layout: Layout, value: u64, allowance: F64) -> F64 {
+  if layout.exponent_bits == 1 { return allowance }
+  if allowance == 0.0 {
+    return if value == 2.pow(layout.mantissa_bits + 1) { 1.0 } else { variance(layout, value) }
+  }
+
+  // After a halving, each gap counts for its square, and gaps go on shrinking below 1.
+  var sum = 0.0, start = 0.5.powi(30)
+  while start < F64(value) {
+    sum += (min(2.0 * start, F64(value)) - start) * start / F64(2.pow(layout.mantissa_bits))
+    start *= 2.0
+  }
+
+  sum + allowance
+}
+
 // Values from all over a layout's range, up to 16 from each power of two to the next.
 pub fn sample_values(layout: Layout) -> List<u64> {
   var found = List<u64>(), value: i128 = 1

@@ -1,4 +1,5 @@
 // Runs any sequence of calls on two arrays, beside the plain model and the true counts.
+import random
 import tinycount { Counters, Layout }
 import ../model
 
@@ -27,16 +28,24 @@ type Step =
   | halve
   | halve_lossy
   | copy_both(LayoutIndex)
+  | copy_and_back(Layout)
   | swap_arrays
 
 // An array, with the values that the model gives it, and the counts that were never rounded.
-type Tracked { counters: Counters, values: List<u64>, true_counts: List<F64> }
+type Tracked {
+  counters: Counters,
+  values: List<u64>,
+  true_counts: List<F64>,
+  layouts_used: Set<Layout>,
+  allowance: F64 = 0.0,
+}
 
 fn Tracked.new(layout: Layout) -> Tracked {
   Tracked {
     counters: Counters(size, layout),
     values: List.filled(size, u64(0)),
     true_counts: List.filled(size, 0.0),
+    layouts_used: Set.of([layout]),
   }
 }
 
@@ -47,6 +56,7 @@ fn Tracked.note_added(edit self, index: Int, amount: u64, true_amount: F64, draw
 
 fn Tracked.note_halved(edit self, keeps_full: Bool, goes_up: Bool) {
   for edit count in @true_counts { count /= 2.0 }
+  @allowance = @allowance / 4.0 + 0.25
   maximum = model.maximum(@counters.layout)
   for edit value in @values {
     if not keeps_full or value < maximum { value = model.halved(value, goes_up) }
@@ -56,6 +66,11 @@ fn Tracked.note_halved(edit self, keeps_full: Bool, goes_up: Bool) {
 fn Tracked.move_to(edit self, layout: Layout, draw: u64) {
   for edit value in @values { value = model.copied(@counters.layout, layout, value, draw) }
   @counters = @counters.copy_as(layout, () => draw)
+  @layouts_used.add(layout)
+}
+
+fn Tracked.stated_spread(self, layout: Layout, value: u64) -> F64 {
+  model.stated_variance(layout, value, @allowance).sqrt()
 }
 
 fn take_step(edit mine: Tracked, edit other: Tracked, step: Step, has_high_draw: Bool) {
@@ -85,6 +100,9 @@ fn take_step(edit mine: Tracked, edit other: Tracked, step: Step, has_high_draw:
       for i in 0..size {
         mine.note_added(i, other.values[i], other.true_counts[i], draw)
       }
+
+      mine.layouts_used.add_all(other.layouts_used)
+      mine.allowance += other.allowance
     }
     :save_and_load => {
       loaded = Counters.load(mine.counters.save())
@@ -103,6 +121,10 @@ fn take_step(edit mine: Tracked, edit other: Tracked, step: Step, has_high_draw:
       mine.move_to(layouts[choice], draw)
       other.move_to(layouts[choice], draw)
     }
+    :copy_and_back(layout) => {
+      mine.move_to(layout, draw)
+      mine.move_to(other.counters.layout, draw)
+    }
     :swap_arrays => swap(edit mine, edit other)
   }
 }
@@ -120,6 +142,33 @@ test "any history matches the model, and only a true count is called exact" (
       expect estimate.value == value and estimate.is_full == (value == maximum)
       expect estimate.spread.is_finite() == (value < maximum)
       expect estimate.spread > 0.0 or F64(value) == mine.true_counts[index]
+    }
+  }
+}
+
+// Copies and merges are common in these, and counts of every size.
+fn random_step(edit rng: random.Rng) -> Step {
+  match rng.below(12) {
+    0..=3 => :add_many(rng.below(size), rng.next() >> rng.between(32, 63))
+    4 | 5 => :copy_both(rng.between(2, layouts.size - 1))
+    6 => :copy_and_back(rng.choice(model.all_layouts()) else panic("there are layouts"))
+    7 => :merge
+    8 => :merge_saved
+    9 => :save_and_load
+    10 => :halve
+    else => :swap_arrays
+  }
+}
+
+test "no spread is wider than the least accurate layout in its history would state" (seed: u64) {
+  layout = layouts[each(0..layouts.size)]
+  var rng = random.new(seed), mine = Tracked(layout), other = Tracked(layout)
+  for _ in 0..40 {
+    take_step(edit mine, edit other, random_step(edit rng), has_high_draw: rng.chance(0.5))
+    for index, value in mine.values {
+      if mine.counters.is_full(index) { continue }
+      spread = mine.counters.estimate(index).spread
+      expect mine.layouts_used.any(used => spread <= mine.stated_spread(used, value) * (1.0 + 1e-6))
     }
   }
 }
