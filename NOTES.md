@@ -2,7 +2,6 @@
 
 ## Open questions about the spec
 - **Should a full counter stay full in a copy that has more range?** The ticket says that each count carries over, but a full counter's count is unknown, and rule 4 lets only `reset` and `halve_lossy` clear it. We keep rule 4, so `507904 (full)` in 4 + 4 becomes `16106127360 (full)` in 5 + 3. Its value may then be far above its true count, and `halve_lossy` goes on from there.
-- **Are tighter spreads in a more accurate copy worth a new version of the save format?** Rule 7 means that a copy has to keep the error that its counts already have. We put that in the array's one allowance, which version 1 already saves. So the largest count sets it for all: beside 3 billion in 5 + 3, a 12 is still 12 in 5 + 11, but its spread is over 600 million. Small counts could keep small spreads if arrays and their saves also recorded the coarsest layout that they'd been in.
 
 ## Rules that must always hold
 1. My counts are exact up to the layout's threshold, whatever random numbers I supply.
@@ -19,6 +18,9 @@
 12. Bytes that I've saved load in every later version.
 13. Copying leaves my original array as it was.
 14. An estimate that's below both layouts' thresholds keeps its value in a copy, whatever random numbers I supply.
+15. However large my other counts are, an exact count that's below the new threshold keeps its spread of 0 in a copy.
+16. A spread is no wider than the least accurate layout that my array's counts have been in, given enough range, would state for that estimate after the same halvings and merges. Only a save in version 1 can bring a wider one.
+17. An array whose counts never went through a more accurate copy saves in version 1.
 
 ## Other rules that a user would notice
 The owner has decided these:
@@ -41,4 +43,5 @@ These are our choices:
 - An array has just one acceptable save. The same counts in another order or form are damaged.
 - An infinite allowance for halving loads, since merges can reach it. One that no halvings and merges can give, such as 0.3, is damaged.
 - A copy can't undo rounding. Rules 1 and 5 hold for what's counted in the new layout, and a count that was rounded before keeps its error, even below the new threshold.
-- A copy keeps the original's allowance. It only raises it if the new layout states smaller spreads than the old one, and the original has an allowance already, or an inexact count below both maximums. It's then at least a third, so that the copy's save loads.
+- A count is exact, for rule 15, if its spread is 0. One that equals the old threshold isn't.
+- An array forgets a less accurate layout when it's copied into one that's no more accurate, when it's copied while every count that fits is exact, or when halvings fade the inherited variance to 2^-52 of the allowance. It then saves in version 1 again.

@@ -30,7 +30,14 @@ pub fn Counters.copy_as(self, layout: Layout, random: fn() -> u64) -> Counters {
   }
 
   claim every index in 0..@size {
-    if @is_exact(index) { result.is_exact(index) == (@get(index) < layout.exact_up_to()) }
+    if @is_exact(index) {
+      result.is_exact(index) == (@get(index) < layout.exact_up_to())
+    }
+  }
+
+  // An array of exact counts goes on as if they'd been counted in the new layout.
+  claim if layout != @layout and @size > 0 and (every index in 0..@size { @is_exact(index) }) {
+    result.exact_below() == layout.exact_up_to()
   }
 
   if layout == @layout { return self }
@@ -49,8 +56,8 @@ pub fn Counters.copy_as(self, layout: Layout, random: fn() -> u64) -> Counters {
       )
     }
 
-    invariant largest <= @layout.maximum()
-    invariant if (every i in 0..@size { @is_exact(i) }) { largest < @layout.exact_up_to() }
+    invariant largest < @layout.maximum()
+    invariant if @size > 0 and (every i in 0..@size { @is_exact(i) }) { largest < @exact_below() }
     invariant every i in 0..index {
       @is_full(i) or @get(i) >= layout.maximum() or @get(i) <= largest
     }
@@ -66,24 +73,6 @@ pub fn Counters.copy_as(self, layout: Layout, random: fn() -> u64) -> Counters {
     unfold layouts.is_copy(layout, copied.code(i), @layout, @code(i))
   }
 
-  copied.allowance = @allowance_in(layout, largest)
+  copied.history = @history.copied(from: @layout, to: layout, largest)
   copied
-}
-
-// The allowance that a copy needs, given the largest of the counts that are below its maximum.
-fn Counters.allowance_in(self, layout: Layout, largest: u64) -> F64 {
-  proved require largest <= @layout.maximum()
-
-  claim result == 0.0 or result >= 0.25
-  claim (result == 0.0)
-    == (@allowance == 0.0 and (largest < @layout.exact_up_to() or spread.covers(layout, @layout)))
-
-  are_exact = @allowance == 0.0 and largest < @layout.exact_up_to()
-  if are_exact or spread.covers(layout, @layout) { return @allowance }
-
-  // What the new layout leaves out grows with the count, so this is enough for the smaller ones.
-  missing = @variance(largest) - spread.variance_after_halving(layout, largest)
-
-  // Below this limit, a load only accepts the allowances that halvings give.
-  if missing > spread.halving_limit { missing } else { spread.halving_limit }
 }

@@ -1,19 +1,24 @@
 // The bytes of a saved array: a header, a body and a checksum. README.md describes them exactly.
-// Users keep these bytes, so any change needs a new version, and this one still has to load.
+// Users keep these bytes, so any change needs a new version, and the old ones still have to load.
 import crc
+import ./error_history { History, Inherited, RoundingBits }
 import ./fields
 import ./groups { Lanes, lane, lane_count }
 import ./layouts { ExponentBits, Layout, MantissaBits, full_code }
 import ./proofs/lane_laws
-import ./spread
 
 part proofs/save_format
 
 const magic = "TINYCNT"
-const version = 1
+const newest_version = 2
 const fields_size = 34
 pub const checksum_size = 4
-pub const header_size = fields_size + checksum_size
+
+// Both versions begin with these bytes, so a changed version number is seen as damage.
+pub const common_size = fields_size + checksum_size
+
+// Version 2's header goes on with the mantissa bits and the variance that a copy inherited.
+const inherited_size = 9
 
 // An index and a code.
 const entry_size = 12
@@ -38,10 +43,12 @@ pub LoadRefusal is Shown {
   }
 }
 
-pub data Header { layout: Layout, size: Size, nonzero_count: u64, allowance: F64 }
+pub data Header { layout: Layout, size: Size, nonzero_count: u64, history: History }
 
-// The rule that every array's allowance keeps.
-pub spec fn Header.has_valid_allowance(self) -> Bool { @allowance == 0.0 or @allowance >= 0.25 }
+// Only an array that needs version 2 gets it, so that older readers can load all the others.
+fn Header.version(self) -> u8 {
+  if @history.inherited is none { 1 } else { 2 }
+}
 
 // The memory that the array reports.
 pub fn Header.array_bytes(self) -> Int { (@size * @layout.width()).ceil_div(64) * 8 }
@@ -56,33 +63,47 @@ pub fn Header.body_size(self) -> Int {
 // A body can be cut at any multiple of this without splitting a word, a group or an entry.
 pub fn Header.block_size(self) -> Int { 64 * groups.group_width(@layout) * entry_size }
 
-pub fn Header.bytes(self) -> List<u8> { @fields() + @checksum().le_bytes() }
+pub fn Header.bytes(self) -> List<u8> {
+  @fields() + crc.crc32(0, @fields()).le_bytes() + @extension()
+}
 
 // The body's checksum carries on from this, so that one save's body doesn't pass under another's
-// header. It leaves out this checksum's own bytes, which would cancel the fields out of it.
-pub fn Header.checksum(self) -> u32 { crc.crc32(0, @fields()) }
+// header. It leaves out the first checksum's bytes, which would cancel the fields out of it.
+pub fn Header.checksum(self) -> u32 { crc.crc32(0, @fields() + @extension()) }
 
 fn Header.fields(self) -> List<u8> {
   var bytes = copy magic.bytes
-  bytes.extend([version, u8(@layout.exponent_bits), u8(@layout.mantissa_bits)])
+  bytes.extend([@version(), u8(@layout.exponent_bits), u8(@layout.mantissa_bits)])
   bytes.put_le64(u64(@size))
   bytes.put_le64(u64(@nonzero_count))
-  bytes.put_le64(@allowance.bits())
+  bytes.put_le64(@history.allowance.bits())
   bytes
+}
+
+fn Header.extension(self) -> List<u8> {
+  inherited = @history.inherited else return []
+  var bytes: List<u8> = [u8(inherited.mantissa_bits)]
+  bytes.put_le64(inherited.variance.bits())
+  bytes
+}
+
+// How much of a header follows its common part. That's 0 if the bytes end before then, so that a
+// source that has ended isn't read again.
+pub fn extension_size(bytes: [u8]) -> Size {
+  if bytes.size >= common_size and bytes[magic.size] == 2 { inherited_size } else { 0 }
 }
 
 // Reads the header that some bytes begin with.
 pub fn Header.parse(bytes: [u8]) -> Header fails LoadRefusal {
-  claim if succeeds { result.has_valid_allowance() }
   claim never (fails :too_large(_))
 
   if not magic.bytes.starts_with(bytes.first_items(magic.size)) { fail :not_a_save }
 
   // Nothing is known of a newer version's header, not even its size.
-  saved_version = bytes.get(magic.size) else fail :cut_short
-  if saved_version > version { fail :newer_version }
-  if bytes.size < header_size { fail :cut_short }
-  if saved_version < version or bytes.load_le32(fields_size) != crc.crc32(0, bytes[..fields_size]) {
+  version = bytes.get(magic.size) else fail :cut_short
+  if version > newest_version { fail :newer_version }
+  if bytes.size < common_size { fail :cut_short }
+  if version == 0 or bytes.load_le32(fields_size) != crc.crc32(0, bytes[..fields_size]) {
     fail :damaged
   }
 
@@ -92,18 +113,27 @@ pub fn Header.parse(bytes: [u8]) -> Header fails LoadRefusal {
   size = Size.of(bytes.load_le64(10)) else fail :damaged
   nonzero_count = bytes.load_le64(18)
   allowance = F64.from_bits(bytes.load_le64(26))
-  if nonzero_count > size or not spread.can_come_from_halving(allowance) { fail :damaged }
-  Header { layout: Layout { exponent_bits, mantissa_bits }, size, nonzero_count, allowance }
+  if nonzero_count > size { fail :damaged }
+
+  layout = Layout { exponent_bits, mantissa_bits }
+  inherited: Inherited? = if version == 2 { parse_inherited(bytes[common_size..]) } else { none }
+  history = History.checked(layout, allowance, inherited) else fail :damaged
+  Header { layout, size, nonzero_count, history }
+}
+
+fn parse_inherited(bytes: [u8]) -> Inherited fails LoadRefusal {
+  if bytes.size < inherited_size { fail :cut_short }
+  mantissa_bits = RoundingBits.of(bytes[0]) else fail :damaged
+  Inherited { mantissa_bits, variance: F64.from_bits(bytes.load_le64(1)) }
 }
 
 // Checks all of a save, and returns its header and its body.
 pub fn checked(bytes: [u8]) -> (Header, [u8]) fails LoadRefusal {
-  claim if succeeds { result.0.has_valid_allowance() }
-
   header = Header.parse(bytes)
-  end = header_size + header.body_size()
+  start = common_size + extension_size(bytes)
+  end = start + header.body_size()
   checksum = bytes.le32(end) else fail :cut_short
-  body = bytes[header_size..end]
+  body = bytes[start..end]
   if bytes.size > end + checksum_size or checksum != crc.crc32(header.checksum(), body) {
     fail :damaged
   }

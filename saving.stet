@@ -16,7 +16,7 @@ pub fn Counters.save_in_pieces<E>(self, write: fn([u8]) fails E) fails E {
     layout: @layout,
     size: @size,
     nonzero_count: @nonzero_count(),
-    allowance: @allowance,
+    history: @history,
   }
 
   var writer = Writer.start(header, write)
@@ -56,7 +56,8 @@ pub fn Counters.load_in_pieces<E>(
   claim if fails :too_large(needed) { needed > max_bytes }
 
   var input = pieces.Input()
-  header = Header.parse(input.read(save_format.header_size, next))
+  common = input.read(save_format.common_size, next)
+  header = Header.parse(common + input.read(save_format.extension_size(common), next))
 
   // One that's too large is still read, since it may turn out to be damaged or cut short instead.
   var loaded: Counters? = if header.array_bytes() <= max_bytes {
@@ -101,7 +102,7 @@ pub fn Counters.merge_saved(edit self, bytes: [u8], random: fn() -> u64)
   }
 
   claim every index in 0..@size { @is_full(index) or not (old self).is_full(index) }
-  claim old @allowance == 0.0 or @allowance >= 0.25
+  claim @exact_below() <= (old self).exact_below()
 
   (header, body) = save_format.checked(bytes)
   if header.size != @size { fail Mismatch.different_sizes }
@@ -109,17 +110,15 @@ pub fn Counters.merge_saved(edit self, bytes: [u8], random: fn() -> u64)
 
   var reader = BodyReader(header)
   @add_body(edit reader, body, random)
-  @allowance += header.allowance
+  @history = @history.merged(header.history)
 }
 
 // Loading adds the saved counts to this. Nothing is then rounded, so any random number will do.
 fn Counters.empty_for(header: Header) -> Counters {
-  proved require header.has_valid_allowance()
-
   claim result.size == header.size and result.layout == header.layout
 
   var counters = Counters(header.size, header.layout)
-  counters.allowance = header.allowance
+  counters.history = header.history
   counters
 }
 

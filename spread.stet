@@ -12,7 +12,9 @@ pub spec fn fits_an_int(value: u64) -> Bool { value < 1 << 63 }
 // for those it errs on the high side.
 pub fn variance(layout: Layout, value: u64) -> F64 {
   claim if value < layout.exact_up_to() { result == 0.0 }
-  claim if layout.exact_up_to() <= value <= layout.maximum() and fits_an_int(value) {
+  claim if layout.exact_up_to() <= value
+      and (value <= layout.maximum() or layout.exponent_bits > 1)
+      and fits_an_int(value) {
     0.25 <= result <= 1e41
   }
 
@@ -30,7 +32,7 @@ pub fn variance(layout: Layout, value: u64) -> F64 {
 // The same for a counter that may have been halved, apart from the rounding of odd values. A small
 // value may then be what's left of a large and inexact one, so this has no exact range. It's at
 // least the sum above, and falls to a quarter when the value is halved, just as the real variance
-// does. It's used in any array that has an allowance, even if that came from a copy.
+// does. A copy's inherited variance is added to this too.
 pub fn variance_after_halving(layout: Layout, value: u64) -> F64 {
   claim if fits_an_int(value) { 0.0 <= result <= 1e40 }
 
@@ -46,7 +48,7 @@ pub fn covers(layout: Layout, other: Layout) -> Bool {
 }
 
 // The allowance that repeated halvings approach. Every allowance from here up can be loaded.
-pub const halving_limit = 1.0 / 3.0
+const halving_limit = 1.0 / 3.0
 
 // Whether halvings and merges can leave an array with this allowance. Halvings alone take it from 0
 // toward a third, in fixed steps. Merging two halved arrays gives at least a half, and from there

@@ -15,6 +15,7 @@ pub module
 must only panic explicitly
 
 import crc
+import ./error_history { History }
 import ./fields
 import ./groups { Lanes, lane, lane_count }
 import ./layouts { full_code, is_incremented, value_of }
@@ -67,15 +68,10 @@ pub type Counters {
 
   // Counter i has the `layout.width()` bits that begin at bit `i * layout.width()`.
   words: List<u64>,
-
-  // The most variance that halving odd values, or rounding in a less accurate layout, may have left
-  // in any one counter. It's 0 only if neither has happened to this array, or to any that was
-  // merged or copied into it.
-  allowance: F64 = 0.0,
+  history: History = History(),
 } where size * layout.width() <= 64 * words.size
   claim @words.size == (@size * @layout.width()).ceil_div(64)
   claim every index in 0..@size { code_in(@words, @layout, index) <= full_code(@layout) }
-  claim @allowance == 0.0 or @allowance >= 0.25
 
 spec fn code_in(words: [u64], layout: Layout, index: Int) -> u64 {
   opaque
@@ -88,6 +84,7 @@ spec fn code_in(words: [u64], layout: Layout, index: Int) -> u64 {
 pub fn Counters.new(size: Size, layout: Layout) -> Counters {
   claim result.size == size and result.layout == layout
   claim every index in 0..size { result.get(index) == 0 and result.is_exact(index) }
+  claim result.exact_below() == layout.exact_up_to()
 
   Counters { size, layout, words: List.filled((size * layout.width()).ceil_div(64), u64(0)) }
 }
@@ -118,8 +115,12 @@ pub fn Counters.is_full(self, index: Int) -> Bool {
 // Whether a counter is known never to have been rounded. The claims of the methods that edit
 // counters show when that's still so, and `estimate`'s that only such a counter has a spread of 0.
 pub spec fn Counters.is_exact(self, index: Int) -> Bool {
-  0 <= index < @size and @allowance == 0.0 and @get(index) < @layout.exact_up_to()
+  0 <= index < @size and @get(index) < @exact_below()
 }
+
+// The layout's threshold, or that of a less accurate one in which any of the counts may have been
+// rounded. It's 0 after a halving.
+pub spec fn Counters.exact_below(self) -> u64 { @history.exact_below(@layout) }
 
 // Returns a counter's estimated count, and how far to trust it.
 pub fn Counters.estimate(self, index: Int) -> Estimate {
@@ -135,20 +136,7 @@ pub fn Counters.estimate(self, index: Int) -> Estimate {
     return Estimate { value, spread: F64.infinity(), is_full: true }
   }
 
-  Estimate { value, spread: @variance(value).sqrt(), is_full: false }
-}
-
-fn Counters.variance(self, value: u64) -> F64 {
-  proved require value <= @layout.maximum()
-
-  claim if @allowance == 0.0 and value < @layout.exact_up_to() {
-    result == 0.0
-  } else {
-    result >= 0.25 or not spread.fits_an_int(value)
-  }
-
-  if @allowance == 0.0 { return spread.variance(@layout, value) }
-  spread.variance_after_halving(@layout, value) + @allowance
+  Estimate { value, spread: @history.variance(@layout, value).sqrt(), is_full: false }
 }
 
 // Adds an amount to a counter. That takes one step and one random number, whatever the amount.
@@ -164,12 +152,11 @@ pub fn Counters.add(edit self, index: Int, amount: u64, random: u64) {
   }
 
   claim @get(index) == @layout.fair_rounding(before + amount, random)
-  claim @is_exact(index)
-      == ((old self).is_exact(index) and before + amount < @layout.exact_up_to()) by {
+  claim @is_exact(index) == ((old self).is_exact(index) and before + amount < @exact_below()) by {
     layouts.rounding_stays_close(@layout, before + amount)
   }
 
-  claim identical(@allowance, old @allowance)
+  claim identical(@history, old @history)
 
   claim @size == old @size and @layout == old @layout
   claim every other in 0..@size { other == index or @get(other) == (old self).get(other) }
@@ -199,7 +186,7 @@ pub fn Counters.increment_all(edit self, indexes: [Int], random: fn() -> u64) {
     )
   }
 
-  claim identical(@allowance, old @allowance)
+  claim identical(@history, old @history)
 
   // Each increment goes no further than the next value that the counter can show.
   claim every index in 0..@size {
@@ -234,7 +221,7 @@ pub fn Counters.reset(edit self, index: Int) {
   require 0 <= index < @size
 
   claim @get(index) == 0
-  claim identical(@allowance, old @allowance)
+  claim identical(@history, old @history)
   claim @size == old @size and @layout == old @layout
   claim every other in 0..@size { other == index or @get(other) == (old self).get(other) }
 
@@ -259,8 +246,12 @@ pub fn Counters.merge(edit self, other: Counters, random: fn() -> u64) fails Mis
       @is_exact(index)
         == ((old self).is_exact(index)
           and other.is_exact(index)
-          and (old self).get(index) + other.get(index) < @layout.exact_up_to())
+          and (old self).get(index) + other.get(index) < @exact_below())
     }
+  }
+
+  claim if succeeds {
+    @exact_below() == min((old self).exact_below(), other.exact_below())
   }
 
   if other.size != @size { fail :different_sizes }
@@ -289,7 +280,7 @@ pub fn Counters.merge(edit self, other: Counters, random: fn() -> u64) fails Mis
     layouts.sums_keep_the_rules(@layout, @code(index), (old self).code(index), other.code(index))
   }
 
-  @allowance += other.allowance
+  @history = @history.merged(other.history)
 }
 
 // Halves every count, as a way to let old events fade. An odd count goes up or down at random. A
@@ -323,7 +314,7 @@ pub fn Counters.halve_lossy(edit self, random: fn() -> u64) {
 spec fn is_half(half: u64, of: u64) -> Bool { of - 1 <= 2 * half <= of + 1 }
 
 inline fn Counters.halve_counts(edit self, keeps_full: Bool, random: fn() -> u64) {
-  claim @allowance >= 0.25
+  claim @history.allowance >= 0.25
   claim every index in 0..@size {
     if keeps_full and (old self).is_full(index) {
       @is_full(index)
@@ -357,8 +348,7 @@ inline fn Counters.halve_counts(edit self, keeps_full: Bool, random: fn() -> u64
     @set_group(first, halves)
   }
 
-  // Halving quarters the variance so far, and being off by a half either way adds a quarter.
-  @allowance = @allowance / 4.0 + 0.25
+  @history = @history.halved()
 }
 
 inline fn Counters.code(self, index: Size) -> u64 {

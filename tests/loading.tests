@@ -43,6 +43,28 @@ test "a loaded array remembers that it was halved" {
   expect shown(load(counters.save())) == ["6 ± 2", "0 ± 1"]
 }
 
+test "a more accurate copy loads as it was, until halvings fade it back to version 1" {
+  var counters = save_model.more_accurate_copy()
+  for _ in 0..60 {
+    expect load(counters.save()) == counters
+    counters.halve(() => 0)
+  }
+
+  expect counters.save()[7] == 1
+}
+
+test "every inherited variance that merging reaches loads, up to infinity" {
+  var counters = holding([16]).copy_as(save_model.two_bytes, () => 0)
+  counters.reset(0)
+  for _ in 0..1030 {
+    counters.merge(copy counters, () => 0)
+    expect load(counters.save()) == counters
+  }
+
+  counters.add(0, 1024, 0)
+  expect shown(counters) == ["1024 ± 207"]
+}
+
 test "an array loads as it was saved, in every layout" {
   size = each(0, 1, 64, 333)
   share = each(0.01, 0.1, 1.0)
@@ -146,7 +168,7 @@ test "changing any one byte gets a save refused, and never as too large" {
 
 test "other bytes aren't a save, and a newer version needs nothing after its number" {
   expect load("x".repeat(each(1, 100))) fails :not_a_save
-  expect load(Save { version: 2, size: 1 }.bytes()[..each(8, 42)]) fails :newer_version
+  expect load(Save { version: 3, size: 1 }.bytes()[..each(8, 42)]) fails :newer_version
 }
 
 test "contents that no array could have are damaged, though their checksums are right" {

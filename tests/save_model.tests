@@ -15,6 +15,8 @@ pub data Save {
   size: u64,
   nonzero_count: u64 = 0,
   allowance: F64 = 0.0,
+  inherited_bits: u8 = 0,
+  inherited_variance: F64 = 0.25,
   body: List<u8> = [],
 }
 
@@ -22,7 +24,15 @@ pub fn Save.bytes(self) -> List<u8> {
   var fields = copy "TINYCNT".bytes
   fields.extend([@version, @exponent_bits, @mantissa_bits])
   for number in [@size, @nonzero_count, @allowance.bits()] { fields.put_le64(number) }
-  fields + crc.crc32(0, fields).le_bytes() + @body + crc.crc32(0, fields + @body).le_bytes()
+
+  var rest = List<u8>()
+  if @version == 2 {
+    rest.push(@inherited_bits)
+    rest.put_le64(@inherited_variance.bits())
+  }
+
+  rest += @body
+  fields + crc.crc32(0, fields).le_bytes() + rest + crc.crc32(0, fields + rest).le_bytes()
 }
 
 pub fn Save.of(counters: Counters, allowance: F64) -> Save {
@@ -108,12 +118,19 @@ pub fn more_accurate_copy() -> Counters {
   holding([0, 12, 1024, 2_952_790_016]).copy_as(two_bytes, () => 0)
 }
 
-// One is packed, one is sparse and halved, and two have no body.
+// One is packed, one is sparse and halved, and two have no body. The last two are in version 2.
 pub fn small_saves() -> List<List<u8>> {
   var few = Counters(100, byte)
   few.halve(() => 0)
   few.increment_all([3, 4, 99], () => 0)
-  [five_counters().save(), few.save(), Counters(9, byte).save(), Counters(0, byte).save()]
+  [
+    five_counters().save(),
+    few.save(),
+    Counters(9, byte).save(),
+    Counters(0, byte).save(),
+    more_accurate_copy().save(),
+    few.copy_as(two_bytes, () => 0).save(),
+  ]
 }
 
 // These have the right checksums, and each has one thing that no array would save.
@@ -122,6 +139,9 @@ pub fn impossible_saves() -> List<List<u8>> {
   wide = Save { exponent_bits: 6, size: 100, nonzero_count: 2 }
   var saves: List<Save> = [
     Save { version: 0, size: 1 },
+    Save { version: 2, size: 1, inherited_bits: 3 },
+    Save { version: 2, size: 1, inherited_bits: 31, exponent_bits: 1 },
+    Save { version: 2, size: 1, inherited_variance: 0.24 },
     Save { exponent_bits: 0, size: 1 },
     Save { exponent_bits: 7, size: 1 },
     Save { mantissa_bits: 28, size: 1 },
@@ -146,7 +166,13 @@ pub fn impossible_saves() -> List<List<u8>> {
   ]
 
   for allowance in [-0.0, -0.25, 1e-300, 0.2, 0.3, 0.3333, 0.0 / 0.0, -F64.infinity()] {
-    saves.push(Save { size: 1, allowance })
+    for version in u8(1)..=2 { saves.push(Save { version, size: 1, allowance }) }
+  }
+
+  for inherited_variance in [0.0, -0.0, -1.0, 0.0 / 0.0, -F64.infinity()] {
+    for allowance in [0.0, 0.25] {
+      saves.push(Save { version: 2, size: 1, allowance, inherited_variance })
+    }
   }
 
   saves.map(save => save.bytes())
@@ -160,7 +186,7 @@ pub fn each_change(saved: [u8], visit: fn([u8], LoadRefusal)) {
       changed[at] = saved[at] ^ flip
       visit(
         changed,
-        if at < 7 { :not_a_save } else if changed[7] > 1 { :newer_version } else { :damaged },
+        if at < 7 { :not_a_save } else if changed[7] > 2 { :newer_version } else { :damaged },
       )
     }
 

@@ -2,17 +2,21 @@ import codec
 import random
 import tinycount { Counters, Layout }
 import ../model
-import ./save_model { Save, byte, holding, large_array, scattered }
+import ./save_model { Save, byte, holding, large_array, scattered, shown, two_bytes }
 
 const six_bits = Layout { exponent_bits: 5, mantissa_bits: 1 }
 
-// These two were made from the README with Python's struct and zlib. Users have bytes like them, so
-// they must never change.
+// These three were made from the README with Python's struct and zlib. Users have bytes like them,
+// so they must never change.
 const packed_sample = "54494e59434e5401050302000000000000000100000000000000000000000000d03f4775311f"
   + "0600000000000000cd36d313"
 
 const sparse_sample = "54494e59434e54010501e80300000000000002000000000000000000000000000000e337a179"
   + "070000000000000003000000e703000000000000140000001d08b93b"
+
+const inherited_sample =
+  "54494e59434e5402050b030000000000000002000000000000000000000000000000c4f21d1f"
+    + "03000000000000f03f00000c0010000000c329d944"
 
 test "version 1's packed form" {
   var counters = holding([12, 0])
@@ -27,6 +31,42 @@ test "version 1's sparse form" {
   counters.add(7, 3, 0)
   expect codec.hex(counters.save()) == sparse_sample
   expect Counters.load(codec.from_hex(sparse_sample) else panic("it's hex")) == counters
+}
+
+test "version 2" {
+  counters = holding([0, 12, 16]).copy_as(two_bytes, () => 0)
+  expect codec.hex(counters.save()) == inherited_sample
+  expect Counters.load(codec.from_hex(inherited_sample) else panic("it's hex")) == counters
+}
+
+test "a more accurate copy that was saved in version 1 keeps its wide spreads" {
+  hex = "54494e59434e5401050b04000000000000000300000000000000000040fdff9396438fda9b65"
+    + "00000c00000400ab6e1836f7"
+  saved = codec.from_hex(hex) else panic("it's hex")
+  loaded = Counters.load(saved)
+  expect shown(loaded)
+    == ["0 ± 637754921", "12 ± 637754921", "1024 ± 637754921", "2952790016 ± 639004197"]
+  expect loaded.save() == saved
+
+  var merged = Counters(4, two_bytes)
+  merged.merge_saved(saved, () => 0)
+  expect merged == loaded
+}
+
+test "only a copy that's more accurate than its counts needs version 2" {
+  layouts = model.all_layouts().filter(layout => layout.exponent_bits >= 5)
+  for from in layouts {
+    rounded = holding([from.exact_up_to()], from)
+    exact = holding([from.exact_up_to() - 1], from)
+    for to in layouts {
+      copied = rounded.copy_as(to, () => 0)
+      expect copied.save()[7] == if to.mantissa_bits > from.mantissa_bits { 2 } else { 1 }
+      expect exact.copy_as(to, () => u64.max_value()).save()[7] == 1
+      if to.mantissa_bits >= from.mantissa_bits {
+        expect copied.copy_as(from, () => 0).save() == rounded.save()
+      }
+    }
+  }
 }
 
 test "a save matches the model and keeps to its size, in every layout" {

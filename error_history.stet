@@ -1,0 +1,141 @@
+// What an array remembers of the errors that its layout's own spreads leave out. Counters have no
+// room for their own history, so one record serves them all.
+import ./layouts { Layout }
+import ./spread
+
+// A layout needs two exponent bits to round anything.
+pub type RoundingBits = Int where 0 <= it <= layouts.max_width - 2
+
+// The error of counts that were rounded in less accurate layouts, and then copied. Each field
+// limits it by itself: the first is tighter for small counts, and the second for those that have
+// outgrown what was copied.
+pub data Inherited {
+  // Those of the least accurate of the layouts.
+  mantissa_bits: RoundingBits,
+
+  // The most that they may have added to any one counter's variance.
+  variance: F64,
+}
+
+// A spread doesn't depend on a layout's range, so this stands for any with that accuracy.
+pub fn Inherited.layout(self) -> Layout {
+  Layout { exponent_bits: 2, mantissa_bits: @mantissa_bits }
+}
+
+pub type History {
+  // The most variance that halving odd values may have left in any one counter. One that's loaded
+  // from version 1 of the save format may include what a copy inherited.
+  pub readonly allowance: F64 = 0.0,
+  pub readonly inherited: Inherited? = none,
+}
+  claim @allowance == 0.0 or @allowance >= 0.25
+  claim if @inherited is some(inherited) {
+    inherited.variance >= if @allowance == 0.0 { 1.0 } else { 0.0 }
+  }
+
+pub fn History.new() -> History { History {} }
+
+// Returns none if no array of this layout has such a history.
+pub fn History.checked(layout: Layout, allowance: F64, inherited: Inherited?) -> History? {
+  if not spread.can_come_from_halving(allowance) { return none }
+  if inherited is some(error) {
+    is_enough = if allowance == 0.0 { error.variance >= 1.0 } else { error.variance > 0.0 }
+    if not is_enough or spread.covers(layout, error.layout()) { return none }
+  }
+
+  History { allowance, inherited }
+}
+
+// An estimate below this is known never to have been rounded.
+pub fn History.exact_below(self, layout: Layout) -> u64 {
+  if @allowance != 0.0 { return 0 }
+  inherited = @inherited else return layout.exact_up_to()
+  min(layout.exact_up_to(), inherited.layout().exact_up_to())
+}
+
+// Estimates the variance of a counter that shows this value, and isn't full.
+pub fn History.variance(self, layout: Layout, value: u64) -> F64 {
+  claim if value < @exact_below(layout) { result == 0.0 }
+  claim if @exact_below(layout) <= value < layout.maximum() and spread.fits_an_int(value) {
+    result >= 0.25
+  }
+
+  @rounding_variance(layout, value) + @allowance
+}
+
+fn History.rounding_variance(self, layout: Layout, value: u64) -> F64 {
+  inherited = @not_covered_by(layout) else return @variance_if_kept_in(layout, value)
+  min(
+    @variance_if_kept_in(inherited.layout(), value),
+    spread.variance_after_halving(layout, value) + inherited.variance,
+  )
+}
+
+// The inherited error, unless the layout's own spreads are wide enough for it.
+fn History.not_covered_by(self, layout: Layout) -> Inherited? {
+  inherited = try @inherited
+  if spread.covers(layout, inherited.layout()) { none } else { inherited }
+}
+
+fn History.variance_if_kept_in(self, layout: Layout, value: u64) -> F64 {
+  if @allowance == 0.0 { return spread.variance(layout, value) }
+  spread.variance_after_halving(layout, value)
+}
+
+pub fn History.merged(self, other: History) -> History {
+  claim every layout: Layout {
+    result.exact_below(layout) == min(@exact_below(layout), other.exact_below(layout))
+  }
+
+  inherited: Inherited? = if @inherited is some(mine) and other.inherited is some(theirs) {
+    Inherited {
+      mantissa_bits: min(mine.mantissa_bits, theirs.mantissa_bits),
+      variance: mine.variance + theirs.variance,
+    }
+  } else {
+    @inherited else other.inherited
+  }
+
+  History { allowance: @allowance + other.allowance, inherited }
+}
+
+// Halving quarters the variance so far, and being off by a half either way adds a quarter.
+pub fn History.halved(self) -> History {
+  claim result.allowance >= 0.25
+
+  allowance = @allowance / 4.0 + 0.25
+  inherited = @inherited else return History { allowance }
+  faded = Inherited { ..inherited, variance: inherited.variance / 4.0 }
+  History { allowance, inherited: faded.unless_lost_in(allowance) }
+}
+
+// The history of a copy, given the largest of the counts that are below both maximums.
+pub fn History.copied(self, from: Layout, to: Layout, largest: u64) -> History {
+  claim if largest < @exact_below(from) {
+    result.exact_below(to) == to.exact_up_to()
+  } else if largest < from.maximum() {
+    result.exact_below(to) == min(@exact_below(from), to.exact_up_to())
+  }
+
+  if largest < @exact_below(from) { return History { allowance: @allowance } }
+  if spread.covers(to, from) {
+    return History { allowance: @allowance, inherited: @not_covered_by(to) }
+  }
+
+  // What the new layout leaves out grows with the count, so this is enough for the smaller ones.
+  missing = @rounding_variance(from, largest) - spread.variance_after_halving(to, largest)
+  mantissa_bits = min(from.mantissa_bits, @inherited?.mantissa_bits else from.mantissa_bits)
+  inherited: Inherited? = if @allowance == 0.0 {
+    // The exception is a count at the old threshold, whose variance is put at 1.
+    Inherited { mantissa_bits, variance: if missing > 1.0 { missing } else { 1.0 } }
+  } else {
+    Inherited { mantissa_bits, variance: missing }.unless_lost_in(@allowance)
+  }
+
+  History { allowance: @allowance, inherited }
+}
+
+// An error that's no more than the allowance's own rounding error is forgotten.
+fn Inherited.unless_lost_in(self, allowance: F64) -> Inherited? {
+  if @variance > allowance * F64.epsilon() { self } else { none }
+}
