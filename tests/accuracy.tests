@@ -2,6 +2,7 @@
 // promises. The seeds are fixed, and each tolerance is several times the error of the sample.
 import random
 import tinycount { Counters, Layout }
+import ./save_model { byte, two_bytes }
 
 const sample_size = 4000
 
@@ -144,4 +145,15 @@ test "a copy is unbiased and within its spread, and stays so as it's used and co
     expect summary.is_unbiased()
     expect 0.0 < summary.error <= summary.spread
   }
+}
+
+test "counting on by ones in a more accurate copy is unbiased, and within its spread" {
+  set_time_limit(120s)
+  var rng = random.new(15), original = Counters(100_000, byte)
+  add_to_all(edit original, 1, 1000, edit rng)
+  var copied = original.copy_as(two_bytes, () => rng.next())
+  add_to_all(edit copied, 1, 1000, edit rng)
+  summary = summarize(copied, 2000.0)
+  expect summary.bias.abs() <= 10.0
+  expect 0.0 < summary.error <= summary.spread
 }
