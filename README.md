@@ -52,7 +52,9 @@ Each count keeps its index. One that falls between two of the new layout's value
 
 More bits can't bring back what the old layout lost:
 - **A full counter stays full,** at the new maximum, which may be far above its true count. To have it count on from a number of your choice, `reset` it in the copy and `add` that.
-- **A rounded count keeps its error,** whatever the new layout's `exact_up_to()` and `relative_error()` say. Counters have no room for their own history, so a more accurate copy widens all of its spreads by what its largest count needs. Copy the first example into 5 + 11, and its 12 is still 12, but with a spread of over 600 million. That passes on in merges, and halves with each halving. It doesn't happen if every count is exact, or if the new layout has no more mantissa bits and at least 2 exponent bits. So if the spreads of small counts matter, merge in the less accurate layout.
+- **A rounded count keeps its error,** whatever the new layout's `exact_up_to()` and `relative_error()` say. Copy 12 and 1,024 from 5 + 3 into 5 + 11, and they still show `12` and `1024 ± 207`.
+
+Counters have no room for their own history, so the array remembers the least accurate layout that may have rounded any of its counts, through additions, merges, further copies and saves. No spread is wider than that layout, given enough range, would state after the same halvings and merges. With no halving, an estimate below its threshold and the array's own has a spread of 0. Spreads approach the new layout's own as later counts outweigh the largest that was copied, or as halvings fade it. If every spread is 0 when you copy, there's nothing to remember.
 
 ## Saving and loading
 ```stet
@@ -77,27 +79,29 @@ fn main() {
 
 The package opens no file itself, and `stet needs src/main.stet --fix` lets your program use this one.
 
-A save takes 42 bytes, plus the smaller of `byte_size()` and 12 bytes for each counter that isn't 0. If your own writing or reading fails, the call stops and passes that failure on. A few bytes can describe a huge array, so don't set `max_bytes` above the memory that you have.
+A save takes 42 bytes, plus the smaller of `byte_size()` and 12 bytes for each counter that isn't 0. An array that remembers a less accurate layout takes 9 more. If your own writing or reading fails, the call stops and passes that failure on. A few bytes can describe a huge array, so don't set `max_bytes` above the memory that you have.
 
 Bytes are refused with a `LoadRefusal`, which prints as plain text: `:not_a_save`, `:newer_version`, `:cut_short`, `:damaged` or `:too_large(bytes_needed)`. `merge_saved` can also fail with `merge`'s `Mismatch`, and changes nothing if it fails.
 
 The checks catch accidents, and not forgery. Anyone can write a save with any counts and the right checksums, so authenticate bytes from a sender that you don't trust.
 
 ### The format
-This is version 1, which later versions of the package will still load. Numbers are little-endian, and integers are unsigned.
+There are two versions, and later versions of the package will still load both. An array saves in version 2 only if it remembers a less accurate layout, so a reader that only knows version 1 can load all the others. Numbers are little-endian, and integers are unsigned.
 
 | Offset | Bytes | Field |
 |-:|-:|-|
 | 0 | 7 | `TINYCNT`, in ASCII |
-| 7 | 1 | The version, 1 |
+| 7 | 1 | The version, 1 or 2 |
 | 8 | 1 | Exponent bits `e`, from 1 to 6 |
 | 9 | 1 | Mantissa bits `m`. The width `w = e + m` is at most 32 |
 | 10 | 8 | The number of counters `n`, at most 2^56 |
 | 18 | 8 | The number `k` of counters that aren't 0, at most `n` |
-| 26 | 8 | The allowance for halving and copying, as an IEEE 754 double |
+| 26 | 8 | The allowance `a`, as an IEEE 754 double |
 | 34 | 4 | The checksum of bytes 0 to 33 |
-| 38 | `b` | The body |
-| 38 + `b` | 4 | The checksum of bytes 0 to 33 followed by the body. It leaves out bytes 34 to 37 |
+| 38 | 1 | Version 2 only: the mantissa bits `c` of the least accurate layout. It's at most 30, and below `m` unless `e` is 1 |
+| 39 | 8 | Version 2 only: the inherited variance `d`, as an IEEE 754 double |
+| `h` | `b` | The body. `h` is 38 in version 1, and 47 in version 2 |
+| `h` + `b` | 4 | The checksum of all the bytes before it, leaving out bytes 34 to 37 |
 
 **The checksums** are the CRC-32 of zlib and PNG, which is 0xCBF43926 for the ASCII digits `123456789`.
 
@@ -107,21 +111,32 @@ This is version 1, which later versions of the package will still load. Numbers 
 - If `12k < M`, it's sparse: an entry for each counter that isn't 0, with its index in 8 bytes and then its code in 4. Indexes count from 0, rise strictly, and are below `n`.
 - Otherwise it's packed: one number of `M` bytes, the sum of each counter `i`'s code times `2^(i × w)`. So the bits after the last counter are 0. Exactly `k` of the codes aren't 0.
 
-**The allowance** is a variance that's added to every estimate's. It starts at 0, a halving turns `v` into `v / 4 + 0.25`, and a merge adds the other array's. A copy has the original's, or one of at least 1/3. So it's +0, or one of the numbers that halvings alone give (0.25, 0.3125, 0.328125 and so on), or anything from the double nearest 1/3 up to and including infinity.
+**The allowance** is a variance that's added to every estimate's. It starts at 0, a halving turns `a` into `a / 4 + 0.25`, and a merge adds the other array's. A copy has the original's. So it's +0, or one of the numbers that halvings alone give (0.25, 0.3125, 0.328125 and so on), or anything from the double nearest 1/3 up to and including infinity. A writer that only knows version 1 puts a copy's inherited variance in here too, and such a save keeps its wide spreads when it's loaded or merged.
+
+**The inherited variance** is the most that less accurate layouts may have added to any one counter's. A halving quarters it, and a merge adds the other array's and takes the lower `c`. It's above 0, at least 1 if `a` is 0, and may be infinite.
+
+**A spread** isn't saved. For a count `v` whose highest bit is worth `p`, let `G(m) = (v - 2p / 3) × p / 2^m`, or 0 if `v` is 0. If `a` is above 0, `V(m)` is `G(m)`. Otherwise, with `t = 2^(m + 1)`, it's 0 below `t`, 1 at `t`, and `G(m) - v + t / 3` above. The square of the spread of a counter that isn't full is `V(m) + a` in version 1, and `min(V(c), G(m) + d) + a` in version 2. If `e` is 1, `V(m)` and `G(m)` count as 0 there, but `V(c)` doesn't.
 
 **A reader** gives the first of these refusals that applies:
 1. Not a save, if any of the first 7 bytes is there and wrong.
-2. A newer version, if byte 7 is above 1.
+2. A newer version, if byte 7 is above 2.
 3. Cut short, if there are under 38 bytes.
 4. Damaged, if the first checksum is wrong, or a field before it breaks a rule above.
-5. Cut short, if there are under 42 + `b` bytes.
-6. Damaged, if there are more, or the last checksum is wrong, or the body breaks a rule above.
-7. Too large, if `M` is over the limit. For a merge, different sizes, and then different layouts.
+5. In version 2, cut short if there are under 47 bytes, and then damaged if `c` or `d` breaks a rule above.
+6. Cut short, if there are under `h` + `b` + 4 bytes.
+7. Damaged, if there are more, or the last checksum is wrong, or the body breaks a rule above.
+8. Too large, if `M` is over the limit. For a merge, different sizes, and then different layouts.
 
 For example, two counters of 5 + 3 bits that hold 6 and 0 after one halving are, in hex:
 ```
 54494e59434e54 01 05 03 0200000000000000 0100000000000000 000000000000d03f 4775311f
 0600000000000000 cd36d313
+```
+
+Three that hold 0, 12 and 16, copied from 5 + 3 into 5 + 11, are:
+```
+54494e59434e54 02 05 0b 0300000000000000 0200000000000000 0000000000000000 c4f21d1f
+03 000000000000f03f 00000c0010000000 c329d944
 ```
 
 ## Range and accuracy
@@ -137,7 +152,7 @@ The relative error bounds the standard deviation, so one estimate can be further
 
 Estimates are right on average until counters fill, and a counter can fill by chance before its true count reaches the maximum. Near the maximum, about half do. `halve` leaves those full, so in an array that's halved again and again they pile up. Ask for several times your largest count, and far more with under 3 mantissa bits, or age the array with `halve_lossy`. That has its own cost: the spread of a counter that was full leaves out what it missed.
 
-The spread assumes that you counted by ones, so it errs high after large additions, and in an array that has been halved or copied into a more accurate layout. `reset` doesn't clear an array's allowance for those, and each merge passes it on, so to start over, make a new array.
+The spread assumes that you counted by ones, so it errs high after large additions, and in an array that has been halved or copied into a more accurate layout. `reset` doesn't clear what an array remembers of those, and each merge passes it on, so to start over, make a new array.
 
 ## Speed
 bench/main.stet times 300 million one-byte counters (300 MB). On one core of a virtual machine, it took about:
@@ -167,7 +182,7 @@ These hold for every layout, size and sequence of random numbers, in calls that 
 **Spreads**
 - A new counter's spread is 0, and a full counter's is infinite.
 - An estimate below 2^63 has a spread of 0 only if its count is exact, after any use of `add`, `increment_all`, `merge` and `copy_as`. None has a spread of 0 after a halving, or after a `merge` with a halved array.
-- If all of an array's spreads are 0, they stay 0 in a copy, for the counts below the new threshold.
+- An exact count that's below the new threshold keeps its spread of 0 in a copy, however large the other counts are.
 
 **Choosing a layout**
 - A chosen layout fits `max_bits` and meets the request, and no narrower layout does.
@@ -184,7 +199,7 @@ These rules are about safety. It's only tested that a good save is accepted, and
 **Panics**
 - None of the package's own indexing or arithmetic can panic, so long as the indexes that you give it are in range.
 
-The claims are in tinycount.stet, copying.stet, saving.stet, layouts.stet and proved.stet. A call that takes a generator or a source of pieces is proved for one that plays back any list (proved.stet), and not again for yours.
+The claims are in tinycount.stet, copying.stet, saving.stet, error_history.stet, layouts.stet and proved.stet. A call that takes a generator or a source of pieces is proved for one that plays back any list (proved.stet), and not again for yours.
 
 ## What's checked at run time
 That your indexes are in range. `increment_all` checks each as it reaches it, which is the one `panic` that `stet add` reports. The loop that it says may not end is `load_in_pieces`, reading for as long as you give it empty pieces.
@@ -197,12 +212,14 @@ That your indexes are in range. `increment_all` checks each as it reaches it, wh
 - That `relative_error()` covers the real error and isn't much more. It's compared with the exact error of counting by ones in layouts of up to a byte, and with the model's gaps in all layouts.
 - The size of a spread, and that it isn't 0 for an estimate from 2^63 up. It's compared with the model in all layouts.
 - That a copy's spreads cover the original's and the new rounding, and that its save loads. Both are tried from every layout to every other.
+- That a copy's spreads go on covering the real error, which is summed over all outcomes of generated histories of one counter.
+- That no spread is wider than the least accurate layout would state, which is compared with the model in generated sequences of calls. Also that spreads approach the new layout's own.
 - How an estimate or a refusal prints.
 - That every call panics on an index that's out of range.
 - That the most accurate of equally narrow layouts is chosen.
 - That an array loads just as it was saved, whole or in pieces, and that `merge_saved` gives what loading and merging would, and draws the same random numbers. Both are tried in all layouts, and in generated sequences of calls.
-- That a save has the format and size above, which is compared with a separate writer in all layouts. Also the size of its pieces, and that your own failure stops a save or a load.
-- Which bytes are refused, and why. That's tried on every beginning and every one-byte change of four small saves, and on impossible contents with the right checksums.
+- That a save has the format and size above, which is compared with a separate writer in all layouts for version 1, and with the example above for version 2. Also which version an array saves in, the size of its pieces, and that your own failure stops a save or a load.
+- Which bytes are refused, and why. That's tried on every beginning and every one-byte change of six small saves, and on impossible contents with the right checksums.
 - That a save over `max_bytes` is refused before its array takes any memory.
 - That 300 million counters save, load, merge and copy, and that merging a few doesn't go through them all (test/full_size.sh). Their memory was measured by hand.
 - That another project can add the package and be released (test/as_a_user.sh).
