@@ -4,6 +4,7 @@ import ../model
 import ./save_model { byte, holding, scattered, shown, two_bytes }
 
 const short_byte = Layout { exponent_bits: 4, mantissa_bits: 4 }
+const plain_byte = Layout { exponent_bits: 1, mantissa_bits: 7 }
 const plain_32 = Layout { exponent_bits: 1, mantissa_bits: 31 }
 
 test "exact counts stay exact in a wider copy, which counts on by itself" (draw: u64) {
@@ -44,6 +45,11 @@ test "a full counter stays full in a layout with more range" (draw: u64) {
   original = holding([12, 1_000_000], short_byte)
   expect shown(original.copy_as(byte, () => draw)) == ["12", "16106127360 (full)"]
   expect shown(original.copy_as(plain_32, () => draw)) == ["12", "4294967295 (full)"]
+}
+
+test "a full counter's value doesn't leap in a copy with more range" {
+  copied = holding([300], plain_byte).copy_as(two_bytes, () => 0)
+  expect copied.get(0) <= 255
 }
 
 test "a copy in the array's own layout saves to the same bytes" (draw: u64) {
