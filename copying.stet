@@ -24,6 +24,12 @@ pub fn Counters.copy_as(self, layout: Layout, random: fn() -> u64) -> Counters {
     }
   }
 
+  // A copy makes up no counts: a value only rises by rounding, and a full counter's never does.
+  claim every index in 0..@size {
+    result.get(index) <= @get(index)
+      or (not @is_full(index) and result.get(index) == layout.value_above(@get(index)))
+  }
+
   // No estimate is passed off as exact, and an exact count that fits stays so, whatever the others.
   claim every index in 0..@size {
     if result.is_exact(index) { @is_exact(index) and result.get(index) == @get(index) }
