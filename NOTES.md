@@ -1,7 +1,7 @@
 # Notes
 
 ## Open questions about the spec
-- **Should a full counter stay full in a copy that has more range?** The ticket says that each count carries over, but a full counter's count is unknown, and rule 4 lets only `reset` and `halve_lossy` clear it. We keep rule 4, so `507904 (full)` in 4 + 4 becomes `16106127360 (full)` in 5 + 3. Its value may then be far above its true count, and `halve_lossy` goes on from there.
+None.
 
 ## Rules that must always hold
 1. My counts are exact up to the layout's threshold, whatever random numbers I supply.
@@ -21,14 +21,15 @@
 15. However large my other counts are, an exact count that's below the new threshold keeps its spread of 0 in a copy.
 16. A spread is no wider than the least accurate layout that my array's counts have been in, given enough range, would state for that estimate after the same halvings and merges. Only a save in version 1 can bring a wider one.
 17. An array whose counts never went through a more accurate copy saves in version 1.
+18. A copy never raises a full counter's value.
 
 ## Other rules that a user would notice
 The owner has decided these:
-- Ranges get no headroom. A count of 255 fills `Layout.choose(255, 0.0)`, and `halve` then leaves it at 255.
+- Ranges get no headroom. A count of 255 fills `Layout.choose(255, 0.0)`, and `halve` then leaves it at 255. Counters may fill by chance, in a copy too.
 - Both kinds of halving stay. A counter that `halve_lossy` lowers keeps no sign of what it missed while it was full, so rules 6 and 7 only count from the maximum: a million in a plain byte becomes `127 ± 1`.
 - Relative error is a standard deviation over the true count, at its worst for any mix of additions and merges. A request just under a layout's stated bound is refused. That bound is within 5% of the real error, except with 2 or 3 exponent bits, where 2 + 1, the loosest, states 40% for a real 27%.
 - The width is 8 bits unless the caller gives another `max_bits`.
-- A spread may err high.
+- A spread may err high. Merging adds the two arrays' allowances, so moving halved counts back and forth by `merge` and `reset` widens spreads without limit.
 - Poor random numbers and counts that are merged twice aren't detected. The README's warnings are enough.
 - A load's limit is the caller's word that so much memory is there. Rule 9 doesn't cover running out of memory within it.
 
@@ -36,12 +37,13 @@ These are our choices:
 - Of equally narrow layouts, the most accurate is chosen. A relative error of 0 asks for plain integers, and a negative one or NaN is refused.
 - An estimate that equals the threshold has a spread of 1, since a larger count may have been rounded down to it.
 - A count that lands exactly on the maximum is full.
-- Once an array has been halved, or has had a halved one merged into it, none of its spreads is 0, even for a counter that's empty or was reset. Counters have no room to remember their own history. Merging adds the two arrays' allowances, so moving counts back and forth by `merge` and `reset` widens spreads without limit.
+- Once an array has been halved, or has had a halved one merged into it, none of its spreads is 0, even for a counter that's empty or was reset. Counters have no room to remember their own history.
 - An estimate's text rounds its spread up to a whole number.
 - `increment_all` panics when it reaches an index that's out of range, having counted the ones before it.
 - A save is only called too large, or a mismatch, if nothing else is wrong with it. So one that's over the limit is still read to its end.
 - An array has just one acceptable save. The same counts in another order or form are damaged.
 - An infinite allowance for halving loads, since merges can reach it. One that no halvings and merges can give, such as 0.3, is damaged.
 - A copy can't undo rounding. Rules 1 and 5 hold for what's counted in the new layout, and a count that was rounded before keeps its error, even below the new threshold.
+- A refused copy draws no random number.
 - A count is exact, for rule 15, if its spread is 0. One that equals the old threshold isn't.
-- An array forgets a less accurate layout when it's copied into one that's no more accurate, when it's copied while every count that fits is exact, or when halvings fade the inherited variance to 2^-52 of the allowance. It then saves in version 1 again.
+- An array forgets a less accurate layout when it's copied into one that's no more accurate, when it's copied into another layout while every count that fits is exact, or when halvings fade the inherited variance to 2^-52 of the allowance. It then saves in version 1 again.

@@ -31,7 +31,7 @@ In demo/main.stet, two servers exchange their counts as bytes, merge them and ha
 | `get(index)`, `is_full(index)` | Return the estimated count, and whether it has reached the maximum. |
 | `estimate(index)` | Returns `value`, `is_full` and `spread`, which is one standard deviation. That's 0 only for an exact count, and infinite for a full counter. |
 | `merge(other, () => random)` | Adds another array's counts. It fails, and changes nothing, if the size or layout differs. |
-| `copy_as(layout, () => random)` | Returns a new array with the same counts in any layout. It's the way to merge different layouts. |
+| `copy_as(layout, () => random)` | Returns a new array with the same counts in another layout. It's the way to merge different layouts. It fails if a counter is full and the new maximum is higher. |
 | `halve(() => random)` | Halves every count. Full counters stay full, and `halve_lossy` halves those too. |
 | `reset(index)` | Sets a counter to 0. |
 | `save()`, `save_in_pieces(piece => …)` | Return the array as bytes, or hand them out in pieces of at most 1 MiB. |
@@ -50,9 +50,32 @@ mine.merge(converted, () => rng.next())
 
 Each count keeps its index. One that falls between two of the new layout's values goes to one of them at random, as in `add`, and one that reaches the new maximum is full. The original is left as it was, and the copy is an ordinary array.
 
-More bits can't bring back what the old layout lost:
-- **A full counter stays full,** at the new maximum, which may be far above its true count. To have it count on from a number of your choice, `reset` it in the copy and `add` that.
-- **A rounded count keeps its error,** whatever the new layout's `exact_up_to()` and `relative_error()` say. Copy 12 and 1,024 from 5 + 3 into 5 + 11, and they still show `12` and `1024 ± 207`.
+**A full counter can't be given more range,** since its true count is unknown. If the new maximum is higher, the copy is refused with a `FullCounter`, which prints as plain text and has the lowest such `index`. Otherwise a full counter stays full. To go on, reset the full counters, copy, and add a count of your choice to each:
+```stet
+import local/tinycount { Counters, Layout }
+import random
+
+fn main() {
+  var rng = random.new(Random.bytes(8).load_le64(0))
+  var narrow = Counters(1_000, Layout { exponent_bits: 1, mantissa_bits: 7 })
+  narrow.add(7, 300, rng.next())
+  Console.print("{narrow.estimate(7)}")  // 255 (full)
+
+  var full = List<Int>()
+  for index in 0..narrow.size {
+    if narrow.is_full(index) { full.push(index) }
+  }
+
+  for index in full { narrow.reset(index) }
+  var wide = narrow.copy_as(Layout { exponent_bits: 5, mantissa_bits: 11 }, () => rng.next())
+
+  // The spread takes your count as true, even if it's a guess.
+  for index in full { wide.add(index, narrow.layout.maximum(), rng.next()) }
+  Console.print("{wide.estimate(7)}")  // 255
+}
+```
+
+**A rounded count keeps its error,** whatever the new layout's `exact_up_to()` and `relative_error()` say. Copy 12 and 1,024 from 5 + 3 into 5 + 11, and they still show `12` and `1024 ± 207`.
 
 Counters have no room for their own history, so the array remembers the least accurate layout that may have rounded any of its counts, through additions, merges, further copies and saves. No spread is wider than that layout, given enough range, would state after the same halvings and merges. With no halving, an estimate below its threshold and the array's own has a spread of 0. Spreads approach the new layout's own as later counts outweigh the largest that was copied, or as halvings fade it. If every spread is 0 when you copy, there's nothing to remember.
 
@@ -176,6 +199,7 @@ These hold for every layout, size and sequence of random numbers, in calls that 
 - `merge` is refused exactly when the size or the layout differs, and then nothing changes, not even a spread.
 
 **Copying**
+- A copy is refused exactly when a counter is full and the new maximum is higher, and the refusal names the lowest such index. A copy never raises a full counter's value.
 - A copy has the original's size and the layout that you asked for. In the array's own layout, it's identical. The compiler doesn't let `copy_as` change the original.
 - An estimate that's below both layouts' thresholds keeps its value. A counter that's full, or that reaches the new maximum, is full at that maximum. Any other becomes one of the two new values on either side of it.
 

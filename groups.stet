@@ -146,7 +146,7 @@ pub inline fn Lanes.halved_unless_full(self, group: u64, random: u64) -> u64 {
 pub inline fn Lanes.nonzero_count(self, group: u64) -> u64 { u64(@nonzero(group).count_ones()) }
 
 // All the bits of the lanes that hold a full counter.
-inline fn Lanes.full(self, group: u64) -> u64 {
+pub inline fn Lanes.full(self, group: u64) -> u64 {
   claim every i in 0..lane_count(@layout) {
     lane(@layout, result, i)
       == if lane(@layout, group, i) == full_code(@layout) { low_mask(@layout.width()) } else { 0 }

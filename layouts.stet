@@ -265,8 +265,7 @@ pub spec fn is_sum(layout: Layout, code: u64, mine: u64, theirs: u64) -> Bool {
 }
 
 // The rules for a counter's value in a copy.
-pub spec fn may_copy(from: Layout, before: u64, to: Layout, after: u64) -> Bool {
-  if before == from.maximum() { return after == to.maximum() }
+pub spec fn may_copy(before: u64, to: Layout, after: u64) -> Bool {
   to.may_round(before, to: after)
     and (before < to.maximum() or after == to.maximum())
     and (if before <= to.exact_up_to() { after == before } else { after >= to.exact_up_to() })
@@ -276,7 +275,7 @@ pub spec fn may_copy(from: Layout, before: u64, to: Layout, after: u64) -> Bool 
 pub spec fn is_copy(layout: Layout, code: u64, from: Layout, original: u64) -> Bool {
   opaque
 
-  may_copy(from, value_of(from, original), layout, value_of(layout, code))
+  may_copy(value_of(from, original), layout, value_of(layout, code))
 }
 
 // Whether a number of increments may give this code. Each one advances it by at most 1, and always

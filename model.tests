@@ -27,6 +27,11 @@ pub fn added(layout: Layout, value: u64, amount: u64, random: u64) -> u64 {
   u64(if i128(random) % gap < sum % gap { below + gap } else { below })
 }
 
+// The counter for which a copy is refused.
+pub fn refused_index(from: Layout, to: Layout, values: [u64]) -> Int? {
+  if maximum(to) > maximum(from) { values.find(maximum(from)) } else { none }
+}
+
 pub fn copied(from: Layout, to: Layout, value: u64, random: u64) -> u64 {
   if value == maximum(from) { maximum(to) } else { added(to, 0, value, random) }
 }

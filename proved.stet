@@ -1,6 +1,6 @@
 // A function that takes a closure is only proved for the closures that the project gives it. These
 // give it one that plays back any list of numbers, which stands for any generator.
-import ./tinycount { Counters, Layout, LoadRefusal, Mismatch }
+import ./tinycount { Counters, FullCounter, Layout, LoadRefusal, Mismatch }
 
 pub fn increment_all(edit counters: Counters, indexes: [Int], edit draws: List<u64>) {
   counters.increment_all(indexes, () => draws.pop() else 0)
@@ -18,7 +18,8 @@ pub fn halve_lossy(edit counters: Counters, edit draws: List<u64>) {
   counters.halve_lossy(() => draws.pop() else 0)
 }
 
-pub fn copy_as(counters: Counters, layout: Layout, edit draws: List<u64>) -> Counters {
+pub fn copy_as(counters: Counters, layout: Layout, edit draws: List<u64>) -> Counters
+    fails FullCounter {
   claim never panics
 
   counters.copy_as(layout, () => draws.pop() else 0)

@@ -38,7 +38,10 @@ fn run(size: Size, layout: Layout) {
   })
 
   narrower = Layout { exponent_bits: 5, mantissa_bits: 0 }
-  time("copy_as", size, () => _ = counters.copy_as(narrower, () => rng.next()))
+  time("copy_as", size, () => _ = counters.copy_as(narrower, () => rng.next()) catch _ {
+    panic("its maximum is lower")
+  })
+
   time("halve", size, () => counters.halve(() => rng.next()))
   Console.print(
     "  counted {total} of {1000 * size + 2 * additions}, and the last ended at {counters.estimate(size - 1)}"

@@ -269,12 +269,11 @@ pub proof fn threshold_is_in_range(layout: Layout) {
 }
 
 pub proof fn added_is_copy(layout: Layout, from: Layout, original: u64, random: u64) {
-  spec count = if original == full_code(from) { layout.maximum() } else { value_of(from, original) }
+  spec count = value_of(from, original)
 
   require original <= full_code(from)
 
   claim is_copy(layout, added(layout, 0, count, random), from, original)
 
-  values_rise(from, original, full_code(from))
   rounding_stays_close(layout, count)
 }

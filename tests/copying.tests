@@ -41,15 +41,38 @@ test "a count that reaches the new maximum is full" (draw: u64) {
   expect shown(copied)[2..] == ["507904 (full)", "507904 (full)"]
 }
 
-test "a full counter stays full in a layout with more range" (draw: u64) {
-  original = holding([12, 1_000_000], short_byte)
-  expect shown(original.copy_as(byte, () => draw)) == ["12", "16106127360 (full)"]
-  expect shown(original.copy_as(plain_32, () => draw)) == ["12", "4294967295 (full)"]
+test "a copy that would raise a full counter's value is refused, and draws no random number" {
+  original = holding([12, 300, 255], plain_byte)
+  saved = original.save()
+  expect original.copy_as(each(two_bytes, plain_32), () => panic("it drew a number")) fails refusal
+    and "{refusal}"
+      == "counter 1 is full, so it can't be copied into a layout with a higher maximum"
+  expect original.save() == saved
 }
 
-test "a full counter's value doesn't leap in a copy with more range" {
-  copied = holding([300], plain_byte).copy_as(two_bytes, () => 0)
-  expect copied.get(0) <= 255
+test "a full counter stays full where the maximum is no higher" (draw: u64) {
+  original = holding([12, 300, 255], plain_byte)
+  expect shown(original.copy_as(plain_byte, () => draw)) == ["12", "255 (full)", "255 (full)"]
+  expect shown(original.copy_as(Layout { exponent_bits: 1, mantissa_bits: 5 }, () => draw))
+    == ["12", "63 (full)", "63 (full)"]
+}
+
+test "once its full counters are reset, an array copies into more range" (draw: u64) {
+  var original = holding([12, 300, 255], plain_byte)
+  for index in [1, 2] { original.reset(index) }
+  expect shown(original.copy_as(two_bytes, () => draw)) == ["12", "0", "0"]
+}
+
+// Expects the model's refusals, and resets each counter that they name.
+fn ready_to_copy(take counters: Counters, to: Layout) -> Counters {
+  var values = List.filled_by(counters.size, index => counters.get(index))
+  while model.refused_index(counters.layout, to, values) is some(index) {
+    expect counters.copy_as(to, () => 0) fails refusal and refusal.index == index
+    counters.reset(index)
+    values[index] = 0
+  }
+
+  counters
 }
 
 test "a copy in the array's own layout saves to the same bytes" (draw: u64) {
@@ -81,9 +104,10 @@ test "a copy matches the model, and loads as it was saved, from every layout to 
   layouts = model.all_layouts()
   from = layouts[each(0..layouts.size)]
   var rng = random.new(from.width())
-  var original = scattered(23, from, 0.9, edit rng)
-  for _ in 0..rng.below(3) { original.halve(() => rng.next()) }
+  var counters = scattered(23, from, 0.9, edit rng)
+  for _ in 0..rng.below(3) { counters.halve(() => rng.next()) }
   for to in layouts {
+    original = ready_to_copy(counters, to)
     draw = rng.next()
     copied = original.copy_as(to, () => draw)
     expect copied.layout == to and copied.byte_size() == Counters(original.size, to).byte_size()
@@ -154,7 +178,7 @@ test "a copy never leaves the variance understated, from every layout to every o
 
   for edit original in originals {
     for _ in 0..3 {
-      for to in layouts { expect_spreads_to_cover(original, to) }
+      for to in layouts { expect_spreads_to_cover(ready_to_copy(original, to), to) }
       original.halve(() => rng.next())
     }
   }

@@ -1,6 +1,6 @@
 // Runs any sequence of calls on two arrays, beside the plain model and the true counts.
 import random
-import tinycount { Counters, Layout }
+import tinycount { Counters, FullCounter, Layout }
 import ../model
 
 const size = 11
@@ -63,7 +63,18 @@ fn Tracked.note_halved(edit self, keeps_full: Bool, goes_up: Bool) {
   }
 }
 
+fn Tracked.reset(edit self, index: Int) {
+  @counters.reset(index)
+  @values[index] = 0
+  @true_counts[index] = 0.0
+}
+
 fn Tracked.move_to(edit self, layout: Layout, draw: u64) {
+  while model.refused_index(@counters.layout, layout, @values) is some(index) {
+    expect @counters.copy_as(layout, () => draw) fails refusal and refusal == FullCounter { index }
+    @reset(index)
+  }
+
   for edit value in @values { value = model.copied(@counters.layout, layout, value, draw) }
   @counters = @counters.copy_as(layout, () => draw)
   @layouts_used.add(layout)
@@ -85,11 +96,7 @@ fn take_step(edit mine: Tracked, edit other: Tracked, step: Step, has_high_draw:
       mine.counters.increment_all(indexes.map(index => Int(index)), () => draw)
       for index in indexes { mine.note_added(index, 1, 1.0, draw) }
     }
-    :reset(index) => {
-      mine.counters.reset(index)
-      mine.values[index] = 0
-      mine.true_counts[index] = 0.0
-    }
+    :reset(index) => mine.reset(index)
     :merge | :merge_saved => {
       if step is :merge {
         mine.counters.merge(other.counters, () => draw)
