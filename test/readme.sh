@@ -18,6 +18,28 @@ cd "$scratch/user"
 rm -f src/main.tests
 stet add "$package" local/tinycount > /dev/null
 
+awk '/^```stet/ { name = "../example_" NR; next } /^```/ { name = "" } name { print > name }' \
+  "$package/README.md"
+
+# Each program has to print what its comments say on every run, and never repeat its random numbers.
+examples=$(grep -l '^fn main' ../example_*)
+for example in $examples; do
+  place="the example at line ${example#../example_}"
+  sed 's/var \([a-z_]*\) = random\..*/&; Log.line("{\1.next()}")/' "$example" > src/main.stet
+  printed=$(sed -n 's|.*Console.print.*// \(.*\)|\1|p' "$example" |
+    sed 's/[()]/[&]/g; s/ or /|/g; s/.*/(&)/' | tr '\n' ';')
+
+  build
+  : > draws
+  for _ in $(seq 100); do
+    ./program 2>> draws | tr '\n' ';' | grep -Eqx "$printed" || fail "$place has a wrong comment"
+  done
+
+  if grep -q '^import random' "$example" && [ "$(sort -u draws | wc -l)" -ne 100 ]; then
+    fail "$place draws the same numbers in different runs"
+  fi
+done
+
 # This is seeded as the first example is, and keeps its count between runs.
 cat > src/main.stet <<END
 import io
