@@ -8,18 +8,18 @@ import local/tinycount { Counters, Layout }
 import random
 
 fn main() {
-  var rng = random.new(1)
+  var rng = random.new(Random.bytes(8).load_le64(0))  // Every run needs its own seed.
   layout = Layout.choose(max_count: 4_000_000_000, relative_error: 0.25)
   var views = Counters(1_000_000, layout)
 
   views.add(7, 12, rng.next())
   views.add(8, 3_000_000_000, rng.next())
   Console.print("{views.estimate(7)}")  // 12
-  Console.print("{views.estimate(8)}")  // 2952790016 ± 639004197
+  Console.print("{views.estimate(8)}")  // 2952790016 ± 639004197 or 3221225472 ± 693097365
 }
 ```
 
-In demo/main.stet, two servers exchange their counts as bytes, merge them and halve them. Each random number has to be fresh, and uniform in all 64 bits: a 32-bit generator compiles, but skews the counts. Give arrays that you'll merge different seeds, and don't merge the same counts in twice.
+In demo/main.stet, two servers exchange their counts as bytes, merge them and halve them. Each random number has to be fresh, and uniform in all 64 bits: a 32-bit generator compiles, but skews the counts. Every run needs its own seed: with a fixed one, 300 runs that each load an array, add 1 and save it can end at `16 ± 1`. Give arrays that you'll merge different seeds, and don't merge the same counts in twice.
 
 | Call | What it does |
 |-|-|

@@ -1,12 +1,13 @@
 // Packed arrays of approximate (Morris) counters, which reach billions in a few bits each.
 //
-//     var rng = random.new(seed)
+//     var rng = random.new(Random.bytes(8).load_le64(0))
 //     var views = Counters(1_000_000, Layout.choose(4_000_000_000, 0.25))
 //     views.add(page, 1_500, rng.next())
 //     estimate = views.estimate(page)
 //
 // The caller supplies the random numbers. Each has to be fresh, and uniform in all of its 64 bits.
-// A hash of the thing that's being counted won't do, since it's the same every time.
+// A hash of the thing that's being counted won't do, since it's the same every time. Nor will a
+// fixed seed, so every run needs its own.
 
 pub module
 

@@ -26,7 +26,7 @@ fn print_estimates(title: Str, views: Counters, shifts: u64) {
 }
 
 fn main() {
-  // A fixed seed repeats the output. Real servers would each need a seed of their own.
+  // A fixed seed repeats the output. A real server needs a new seed each time that it runs.
   var rng = random.new(2027)
   layout = Layout.choose(max_count: 4_000_000_000, relative_error: 0.25)
   Console.print(

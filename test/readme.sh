@@ -25,7 +25,7 @@ awk '/^```stet/ { name = "../example_" NR; next } /^```/ { name = "" } name { pr
 examples=$(grep -l '^fn main' ../example_*)
 for example in $examples; do
   place="the example at line ${example#../example_}"
-  sed 's/var \([a-z_]*\) = random\..*/&; Log.line("{\1.next()}")/' "$example" > src/main.stet
+  sed 's/var \([a-z_]*\) = random\.[^\/]*/&; Log.line("{\1.next()}")/' "$example" > src/main.stet
   printed=$(sed -n 's|.*Console.print.*// \(.*\)|\1|p' "$example" |
     sed 's/[()]/[&]/g; s/ or /|/g; s/.*/(&)/' | tr '\n' ';')
 
