@@ -191,3 +191,11 @@ test "an infinite allowance carries over, and the copy's save loads" {
   copied = original.copy_as(two_bytes, () => 0)
   expect Counters.load(copied.save()).estimate(0).spread == F64.infinity()
 }
+
+test "a less accurate copy keeps the spread from a hundred halved arrays" {
+  var original = holding([6], two_bytes), halved = Counters(1, two_bytes)
+  halved.halve(() => 0)
+  for _ in 0..100 { original.merge(halved, () => 0) }
+  expect shown(original) == ["6 ± 6"]
+  expect shown(original.copy_as(byte, () => 0)) == ["6 ± 6"]
+}
