@@ -207,6 +207,7 @@ These hold for every layout, size and sequence of random numbers, in calls that 
 - A new counter's spread is 0, and a full counter's is infinite.
 - An estimate below 2^63 has a spread of 0 only if its count is exact, after any use of `add`, `increment_all`, `merge` and `copy_as`. None has a spread of 0 after a halving, or after a `merge` with a halved array.
 - An exact count that's below the new threshold keeps its spread of 0 in a copy, however large the other counts are.
+- A copy keeps all of the original's allowance for halving, however many halved arrays were merged into it. How much that widens a spread is only tested.
 
 **Choosing a layout**
 - A chosen layout fits `max_bits` and meets the request, and no narrower layout does.

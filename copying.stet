@@ -64,6 +64,9 @@ pub fn Counters.copy_as(self, layout: Layout, random: fn() -> u64) -> Counters f
     }
   }
 
+  // However many halved arrays went into this one, the copy allows for them all.
+  claim if succeeds { identical(result.history.allowance, @history.allowance) }
+
   // An array of exact counts goes on as if they'd been counted in the new layout.
   claim if layout != @layout and @size > 0 and (every index in 0..@size { @is_exact(index) }) {
     succeeds and result.exact_below() == layout.exact_up_to()

@@ -1,5 +1,5 @@
 // The spreads of counts that have been copied into a more accurate layout.
-import tinycount { Counters }
+import tinycount { Counters, Layout }
 import ./save_model { byte, holding, more_accurate_copy, shown, two_bytes }
 
 test "a large count doesn't widen the other spreads, in a copy, its save or a copy back" {
@@ -15,6 +15,14 @@ test "nor does it widen those of an array that the copy is merged into" {
   by_bytes.merge_saved(more_accurate_copy().save(), () => 0)
   expect mine.get(0) == 100 and mine.estimate(0).spread <= 20.0
   expect shown(mine)[1] == "15" and by_bytes == mine
+}
+
+test "the variances that copies inherit add up when they're merged" {
+  plain = Layout { exponent_bits: 1, mantissa_bits: 31 }
+  shard = holding([1024]).copy_as(plain, () => 0)
+  var total = Counters(1, plain)
+  for _ in 0..100 { total.merge(shard, () => 0) }
+  expect (total.estimate(0).spread / shard.estimate(0).spread - 10.0).abs() < 1e-9
 }
 
 test "halvings fade what a copy inherited" {

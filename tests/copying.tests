@@ -157,8 +157,12 @@ fn expect_spreads_to_cover(original: Counters, layout: Layout) {
     if up.is_full(index) { continue }
     fall = F64(original.get(index) - down.get(index))
     rise = F64(up.get(index) - original.get(index))
-    odds_up = if fall == 0.0 { 0.0 } else { fall / (fall + rise) }
-    mean = odds_up * variance(up, index) + (1.0 - odds_up) * variance(down, index)
+    mean = if fall == 0.0 {
+      variance(down, index)
+    } else {
+      (fall * variance(up, index) + rise * variance(down, index)) / (fall + rise)
+    }
+
     expect mean >= (variance(original, index) + fall * rise) * (1.0 - 1e-12)
   }
 }
@@ -180,6 +184,39 @@ test "a copy never leaves the variance understated, from every layout to every o
     for _ in 0..3 {
       for to in layouts { expect_spreads_to_cover(ready_to_copy(original, to), to) }
       original.halve(() => rng.next())
+    }
+  }
+}
+
+// Arrays that are empty, but have been halved or have inherited an error, or both.
+fn worn_arrays(size: Size, layout: Layout) -> List<Counters> {
+  var halved = Counters(size, layout)
+  halved.halve(() => 0)
+
+  var coarse = Counters(size, Layout { exponent_bits: 5, mantissa_bits: 0 })
+  coarse.add(0, 4, 0)
+  var inherited = coarse.copy_as(layout, () => 0)
+  inherited.reset(0)
+
+  var both = copy inherited
+  both.halve(() => 0)
+  [halved, inherited, both]
+}
+
+test "a copy keeps the spread of any number of merged arrays, from every layout to every other" {
+  layouts = model.all_layouts()
+  from = layouts[each(0..layouts.size)]
+  var rng = random.new(from.width())
+
+  // Every layout shows these without rounding, if it has the range.
+  counts = [u64(0), 1, 64, 1 << 30].filter(count => count < from.maximum())
+  var arrays = worn_arrays(counts.size, from)
+  for edit worn in arrays {
+    for doublings in [2, rng.below(20), rng.below(1100)] {
+      for _ in 0..doublings { worn.merge(copy worn, () => 0) }
+      var original = holding(counts, from)
+      original.merge(worn, () => 0)
+      for to in layouts { expect_spreads_to_cover(original, to) }
     }
   }
 }

@@ -167,7 +167,7 @@ fn random_step(edit rng: random.Rng) -> Step {
   }
 }
 
-test "no spread is wider than the least accurate layout in its history would state" (seed: u64) {
+test "a spread is between its own layout's and the least accurate in its history" (seed: u64) {
   layout = layouts[each(0..layouts.size)]
   var rng = random.new(seed), mine = Tracked(layout), other = Tracked(layout)
   for _ in 0..40 {
@@ -175,6 +175,7 @@ test "no spread is wider than the least accurate layout in its history would sta
     for index, value in mine.values {
       if mine.counters.is_full(index) { continue }
       spread = mine.counters.estimate(index).spread
+      expect spread >= mine.stated_spread(mine.counters.layout, value) * (1.0 - 1e-6)
       expect mine.layouts_used.any(used => spread <= mine.stated_spread(used, value) * (1.0 + 1e-6))
     }
   }
