@@ -177,6 +177,8 @@ Estimates are right on average until counters fill, and a counter can fill by ch
 
 The spread assumes that you counted by ones, so it errs high after large additions, and in an array that has been halved or copied into a more accurate layout. `reset` doesn't clear what an array remembers of those, and each merge passes it on, so to start over, make a new array.
 
+The spread is worked out from the estimate, so an estimate that's too low also has too small a spread. After counting to 1,000 by ones, the true count is over three spreads above the estimate in 1.3% of counters in 5 + 3, and in about 7% in 5 + 0, where a normal distribution would give 0.1%. So don't take three spreads as a safe upper bound.
+
 ## Speed
 bench/main.stet times 300 million one-byte counters (300 MB). On one core of a virtual machine, it took about:
 
@@ -234,6 +236,7 @@ That your indexes are in range. `increment_all` checks each as it reaches it, wh
 - Which way `merge`, `increment_all`, `copy_as` and the halvings round. Each is compared with the model in all layouts, and generated sequences of all the calls in five layouts.
 - That each counter is rounded independently of the others.
 - That estimates are unbiased, and that the spread covers the real error. That's tested by summing over all outcomes of small steps, and on samples of 4,000 counters.
+- How often a true count is over three spreads above its estimate.
 - That `relative_error()` covers the real error and isn't much more. It's compared with the exact error of counting by ones in layouts of up to a byte, and with the model's gaps in all layouts.
 - The size of a spread, and that it isn't 0 for an estimate from 2^63 up. It's compared with the model in all layouts.
 - That a copy's spreads cover the original's and the new rounding, and that its save loads. Both are tried from every layout to every other.
@@ -248,3 +251,4 @@ That your indexes are in range. `increment_all` checks each as it reaches it, wh
 - That a save over `max_bytes` is refused before its array takes any memory.
 - That 300 million counters save, load, merge and copy, and that merging a few doesn't go through them all (test/full_size.sh). Their memory was measured by hand.
 - That another project can add the package and be released (test/as_a_user.sh).
+- That this page's programs print what their comments say, and draw new numbers on each run (test/readme.sh).

@@ -134,3 +134,15 @@ test "it does so as a long count fades, before or after its copy, and is merged"
     original = original.after(:halve)
   }
 }
+
+test "the truth is over three spreads above an estimate as often as the README says" {
+  (mantissa_bits, percent) = each((3, "1.3"), (0, "6.8"))
+  var outcomes = Outcomes(Layout { exponent_bits: 5, mantissa_bits }), share = 0.0
+  for _ in 0..1000 { outcomes = outcomes.after(:add(1)) }
+  for saved, odds in outcomes.odds {
+    estimate = Counters.load(saved).estimate(0)
+    if F64(estimate.value) + 3.0 * estimate.spread < 1000.0 { share += odds }
+  }
+
+  expect (100.0 * share).to_fixed(1) == percent
+}
