@@ -57,6 +57,21 @@ fn copy_threes() {
   Console.print("{found} show {exact_three}, in {copied.byte_size()} bytes")
 }
 
+fn copy_to_more_bits() {
+  two_bytes = Layout { exponent_bits: 5, mantissa_bits: 11 }
+  var counters = Counters(size, byte)
+  for index in 0..size { counters.add(index, 12, 0) }
+  counters.add(size - 1, byte.maximum(), 0)
+  _ = counters.copy_as(two_bytes, () => 0) catch refusal { Console.print("{refusal}") }
+
+  counters.reset(size - 1)
+  counters.add(size - 1, 2_952_790_016, 0)
+  loaded = Counters.load(counters.copy_as(two_bytes, () => 0).save())
+  var exact = 0
+  for index in 0..size { exact += Int(loaded.estimate(index).spread == 0.0) }
+  Console.print("{exact} are exact, beside {loaded.estimate(size - 1)}")
+}
+
 fn main() -> u8 {
   match Env.args() {
     ["save", path] => save_ones("{path}")
@@ -64,9 +79,10 @@ fn main() -> u8 {
     ["merge", path] => merge_whole("{path}")
     ["three"] => use_three()
     ["copy"] => copy_threes()
+    ["widen"] => copy_to_more_bits()
     ["limit"] => Console.print("{Counters.load(Counters(1 << 30, byte).save()).byte_size()} load")
     else => {
-      Log.line("usage: full_size save FILE | load FILE | merge FILE | three | copy | limit")
+      Log.line("usage: full_size save FILE | load FILE | merge FILE | three | copy | widen | limit")
       return 2
     }
   }
