@@ -77,6 +77,8 @@ fn squared_gaps(layout: Layout, value: u64) -> F64 {
   claim if fits_an_int(value) { 0.0 <= result <= 1e40 }
 
   power_of_two = F64(u64(1) << (value.bit_width() - 1))
-  gap = power_of_two / F64(1 << layout.mantissa_bits)
+
+  // The reciprocal is exact, and a loop over an array's estimates only has to work it out once.
+  gap = power_of_two * (1.0 / F64(1 << layout.mantissa_bits))
   gap * (F64(value) - power_of_two * 2.0 / 3.0)
 }
