@@ -208,7 +208,7 @@ These hold for every layout, size and sequence of random numbers, in calls that 
 **Spreads**
 - A new counter's spread is 0, and a full counter's is infinite.
 - An estimate below 2^63 has a spread of 0 only if its count is exact, after any use of `add`, `increment_all`, `merge` and `copy_as`. None has a spread of 0 after a halving, or after a `merge` with a halved array.
-- An exact count that's below the new threshold keeps its spread of 0 in a copy, however large the other counts are.
+- A spread of 0 stays 0 in a copy if its count is below the new threshold, however large the other counts are.
 - A copy keeps all of the original's allowance for halving, however many halved arrays were merged into it. How much that widens a spread is only tested.
 
 **Choosing a layout**
@@ -239,7 +239,7 @@ That your indexes are in range. `increment_all` checks each as it reaches it, wh
 - How often a true count is over three spreads above its estimate.
 - That `relative_error()` covers the real error and isn't much more. It's compared with the exact error of counting by ones in layouts of up to a byte, and with the model's gaps in all layouts.
 - The size of a spread, and that it isn't 0 for an estimate from 2^63 up. It's compared with the model in all layouts.
-- That a copy's spreads cover the original's and the new rounding, and that its save loads. Both are tried from every layout to every other.
+- That a first copy's spreads cover the original's and the new rounding, that a further one keeps what was inherited, and that a copy's save loads. These are tried from every layout to every other.
 - That a copy's spreads go on covering the real error, which is summed over all outcomes of generated histories of one counter.
 - That no spread is wider than the least accurate layout would state, which is compared with the model in generated sequences of calls. Also that spreads approach the new layout's own.
 - How an estimate or a refusal prints.
