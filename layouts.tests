@@ -85,6 +85,15 @@ test "what no width could give is refused" {
   expect Layout.choose(10, each(-0.1, 0.0 / 0.0)) fails :invalid_error
 }
 
+test "each refusal to choose a layout has plain text" {
+  expect Layout.choose(256, 0.0) fails too_wide
+    and "{too_wide}" == "that range and accuracy need 9 bits, which is more than max_bits"
+  expect Layout.choose(4_294_967_296, 0.0, max_bits: 32) fails too_much
+    and "{too_much}" == "no counter of up to 32 bits has that range and accuracy"
+  expect Layout.choose(10, -0.1) fails invalid
+    and "{invalid}" == "the relative error has to be a number that's at least 0"
+}
+
 test "choosing matches a search of all layouts" (
   count: u64,
   shift: u8,

@@ -1,6 +1,6 @@
 // The spreads of counts that have been copied into a more accurate layout.
 import tinycount { Counters, Layout }
-import ./save_model { byte, holding, more_accurate_copy, shown, two_bytes }
+import ./save_model { byte, holding, more_accurate_copy, shown, six_bits, two_bytes }
 
 test "a large count doesn't widen the other spreads, in a copy, its save or a copy back" {
   copied = more_accurate_copy()
@@ -41,4 +41,38 @@ test "a count at the old threshold leaves the others exact, and later counts out
 
   copied.add(0, 4000, 0)
   expect copied.estimate(0).spread <= 52.0
+}
+
+test "merged copies have the spreads of the less accurate origin, either way round" (draw: u64) {
+  finer = holding([1, 13, 1024]).copy_as(two_bytes, () => draw)
+  coarser = holding([2, 0, 64], six_bits).copy_as(two_bytes, () => draw)
+  var into_finer = copy finer, into_coarser = copy coarser
+  into_finer.merge(coarser, () => draw)
+  into_coarser.merge(finer, () => draw)
+  expect shown(into_finer) == ["3", "13 ± 5", "1088 ± 209"]
+  expect shown(into_coarser) == shown(into_finer) and into_coarser.save() == into_finer.save()
+}
+
+test "further copies keep an inherited spread, until one's own layout covers it" (draw: u64) {
+  seven_bits = Layout { exponent_bits: 5, mantissa_bits: 2 }
+  first = holding([14, 1024]).copy_as(two_bytes, () => draw)
+  second = first.copy_as(Layout { exponent_bits: 5, mantissa_bits: 7 }, () => draw)
+  expect shown(second) == ["14", "1024 ± 207"] and second.save()[7] == 2
+
+  third = second.copy_as(seven_bits, () => draw)
+  expect shown(third) == ["14 ± 3", "1024 ± 294"]
+  expect third.save() == holding([14, 1024], seven_bits).save()
+}
+
+test "a reset only keeps a count's error out of a copy if it comes before the copy" (draw: u64) {
+  var original = holding([1024])
+  var reset_after = original.copy_as(two_bytes, () => draw)
+  reset_after.reset(0)
+  reset_after.add(0, 100, draw)
+  expect shown(reset_after) == ["100 ± 20"]
+
+  original.reset(0)
+  var reset_before = original.copy_as(two_bytes, () => draw)
+  reset_before.add(0, 100, draw)
+  expect shown(reset_before) == ["100"]
 }

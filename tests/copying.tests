@@ -1,11 +1,10 @@
 import random
 import tinycount { Counters, Layout }
 import ../model
-import ./save_model { byte, holding, scattered, shown, two_bytes }
+import ./save_model { byte, holding, plain_32, scattered, shown, two_bytes }
 
 const short_byte = Layout { exponent_bits: 4, mantissa_bits: 4 }
 const plain_byte = Layout { exponent_bits: 1, mantissa_bits: 7 }
-const plain_32 = Layout { exponent_bits: 1, mantissa_bits: 31 }
 
 test "exact counts stay exact in a wider copy, which counts on by itself" (draw: u64) {
   original = holding([0, 1, 12, 15])
@@ -55,6 +54,17 @@ test "a full counter stays full where the maximum is no higher" (draw: u64) {
   expect shown(original.copy_as(plain_byte, () => draw)) == ["12", "255 (full)", "255 (full)"]
   expect shown(original.copy_as(Layout { exponent_bits: 1, mantissa_bits: 5 }, () => draw))
     == ["12", "63 (full)", "63 (full)"]
+}
+
+test "a full counter copies into more bits with less range, but not a little more range" (
+  draw: u64,
+) {
+  original = holding([12, 20_000_000_000])
+  copied = original.copy_as(plain_32, () => draw)
+  expect shown(copied) == ["12", "4294967295 (full)"] and copied.save()[7] == 1
+  expect original.copy_as(Layout { exponent_bits: 5, mantissa_bits: 4 }, () => draw) fails refusal
+    and "{refusal}"
+      == "counter 1 is full, so it can't be copied into a layout with a higher maximum"
 }
 
 test "once its full counters are reset, an array copies into more range" (draw: u64) {

@@ -5,8 +5,10 @@ import random
 import tinycount { Counters, Layout, LoadRefusal }
 import ../model
 
+pub const six_bits = Layout { exponent_bits: 5, mantissa_bits: 1 }
 pub const byte = Layout { exponent_bits: 5, mantissa_bits: 3 }
 pub const two_bytes = Layout { exponent_bits: 5, mantissa_bits: 11 }
+pub const plain_32 = Layout { exponent_bits: 1, mantissa_bits: 31 }
 
 pub data Save {
   version: u8 = 1,

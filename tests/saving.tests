@@ -2,9 +2,9 @@ import codec
 import random
 import tinycount { Counters, Layout }
 import ../model
-import ./save_model { Save, byte, holding, large_array, scattered, shown, two_bytes }
-
-const six_bits = Layout { exponent_bits: 5, mantissa_bits: 1 }
+import ./save_model {
+  Save, byte, holding, large_array, plain_32, scattered, shown, six_bits, two_bytes,
+}
 
 // These three were made from the README with Python's struct and zlib. Users have bytes like them,
 // so they must never change.
@@ -37,6 +37,36 @@ test "version 2" {
   counters = holding([0, 12, 16]).copy_as(two_bytes, () => 0)
   expect codec.hex(counters.save()) == inherited_sample
   expect Counters.load(codec.from_hex(inherited_sample) else panic("it's hex")) == counters
+}
+
+test "a sparse copy in a plain integer saves to version 2's known bytes, and loads from them" {
+  hex = "54494e59434e5402011fe80300000000000002000000000000000000000000000000815466ff"
+    + "03000000000000f03f070000000000000003000000e703000000000000100000004473f839"
+  saved = codec.from_hex(hex) else panic("it's hex")
+  var original = Counters(1000, byte)
+  original.add(7, 3, 0)
+  original.add(999, 16, 0)
+  copied = original.copy_as(plain_32, () => 0)
+  expect shown(copied)[7] == "3" and shown(copied)[999] == "16 ± 1"
+  expect copied.save() == saved and saved.size == 75
+  expect Counters.load(saved) == copied
+
+  var pieces: List<List<u8>> = [saved[40..], saved[..40]]
+  expect Counters.load_in_pieces(() => pieces.pop()) == copied
+}
+
+test "a copy's save has its fading inherited variance, until the 27th halving" (draw: u64) {
+  var copied = holding([0, 12, 16]).copy_as(two_bytes, () => draw)
+  copied.halve(() => draw)
+  common = Save.of(copied, allowance: 0.25)
+  expect copied.save()
+    == Save { ..common, version: 2, inherited_bits: 3, inherited_variance: 0.25 }.bytes()
+
+  for _ in 1..26 { copied.halve(() => draw) }
+  expect copied.save()[7] == 2
+
+  copied.halve(() => draw)
+  expect copied.save()[7] == 1
 }
 
 test "a more accurate copy that was saved in version 1 keeps its wide spreads" {
