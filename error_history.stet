@@ -28,18 +28,23 @@ pub type History {
   pub readonly allowance: F64 = 0.0,
   pub readonly inherited: Inherited? = none,
 }
-  claim @allowance == 0.0 or @allowance >= 0.25
+  claim is_never_halved(@allowance) or @allowance >= 0.25
   claim if @inherited is some(inherited) {
-    inherited.variance >= if @allowance == 0.0 { 1.0 } else { 0.0 }
+    inherited.variance >= if is_never_halved(@allowance) { 1.0 } else { 0.0 }
   }
 
 pub fn History.new() -> History { History {} }
 
 // Returns none if no array of this layout has such a history.
 pub fn History.checked(layout: Layout, allowance: F64, inherited: Inherited?) -> History? {
-  if not spread.can_come_from_halving(allowance) { return none }
+  if not can_come_from_halving(allowance) { return none }
   if inherited is some(error) {
-    is_enough = if allowance == 0.0 { error.variance >= 1.0 } else { error.variance > 0.0 }
+    is_enough = if is_never_halved(allowance) {
+      error.variance >= 1.0
+    } else {
+      error.variance > 0.0
+    }
+
     if not is_enough or spread.covers(layout, error.layout()) { return none }
   }
 
@@ -48,7 +53,7 @@ pub fn History.checked(layout: Layout, allowance: F64, inherited: Inherited?) ->
 
 // An estimate below this is known never to have been rounded.
 pub fn History.exact_below(self, layout: Layout) -> u64 {
-  if @allowance != 0.0 { return 0 }
+  if not is_never_halved(@allowance) { return 0 }
   inherited = @inherited else return layout.exact_up_to()
   min(layout.exact_up_to(), inherited.layout().exact_up_to())
 }
@@ -78,7 +83,7 @@ fn History.not_covered_by(self, layout: Layout) -> Inherited? {
 }
 
 fn History.variance_if_kept_in(self, layout: Layout, value: u64) -> F64 {
-  if @allowance == 0.0 { return spread.variance(layout, value) }
+  if is_never_halved(@allowance) { return spread.variance(layout, value) }
   spread.variance_after_halving(layout, value)
 }
 
@@ -99,11 +104,10 @@ pub fn History.merged(self, other: History) -> History {
   History { allowance: @allowance + other.allowance, inherited }
 }
 
-// Halving quarters the variance so far, and being off by a half either way adds a quarter.
 pub fn History.halved(self) -> History {
   claim result.allowance >= 0.25
 
-  allowance = @allowance / 4.0 + 0.25
+  allowance = halved_allowance(@allowance)
   inherited = @inherited else return History { allowance }
   faded = Inherited { ..inherited, variance: inherited.variance / 4.0 }
   History { allowance, inherited: faded.unless_lost_in(allowance) }
@@ -125,7 +129,7 @@ pub fn History.copied(self, from: Layout, to: Layout, largest: u64) -> History {
   // What the new layout leaves out grows with the count, so this is enough for the smaller ones.
   missing = @rounding_variance(from, largest) - spread.variance_after_halving(to, largest)
   mantissa_bits = min(from.mantissa_bits, @inherited?.mantissa_bits else from.mantissa_bits)
-  inherited: Inherited? = if @allowance == 0.0 {
+  inherited: Inherited? = if is_never_halved(@allowance) {
     // The exception is a count at the old threshold, whose variance is put at 1.
     Inherited { mantissa_bits, variance: if missing > 1.0 { missing } else { 1.0 } }
   } else {
@@ -138,4 +142,34 @@ pub fn History.copied(self, from: Layout, to: Layout, largest: u64) -> History {
 // An error that's no more than the allowance's own rounding error is forgotten.
 fn Inherited.unless_lost_in(self, allowance: F64) -> Inherited? {
   if @variance > allowance * F64.epsilon() { self } else { none }
+}
+
+// Only a halving starts an allowance, in this array or one whose counts it got. Nothing clears it.
+fn is_never_halved(allowance: F64) -> Bool { allowance == 0.0 }
+
+// Halving quarters the variance so far, and being off by a half either way adds a quarter. Saves
+// hold these numbers, and won't load if even their last bit changes.
+fn halved_allowance(allowance: F64) -> F64 { allowance / 4.0 + 0.25 }
+
+// The allowance that repeated halvings approach. Every allowance from here up can be loaded.
+const halving_limit = 1.0 / 3.0
+
+// Whether halvings and merges can leave an array with this allowance. Halvings alone take it from 0
+// toward a third, in fixed steps. Merging two halved arrays gives at least a half, and from there
+// the two can reach any number above a third, even infinity.
+fn can_come_from_halving(allowance: F64) -> Bool {
+  claim if result { is_never_halved(allowance) or allowance >= 0.25 }
+
+  if allowance >= halving_limit { return true }
+
+  // Each step fills two of a float's 53 bits, so the 27th reaches a third.
+  var step = 0.0
+  for _ in 0..27 {
+    invariant is_never_halved(step) or step >= 0.25
+
+    if allowance == step { return allowance.bits() == step.bits() }  // The bits tell 0 from -0.
+    step = halved_allowance(step)
+  }
+
+  false
 }

@@ -190,6 +190,9 @@ pub spec fn Layout.fair_rounding(self, count: Int, random: u64) -> Int {
   if above > below and random % (above - below) < count - below { above } else { below }
 }
 
+// With one exponent bit, every code is its own value, so no count is ever rounded.
+pub fn is_plain_integer(layout: Layout) -> Bool { layout.exponent_bits == 1 }
+
 // The largest code. That's all ones, unless its value wouldn't fit in a u64.
 pub fn full_code(layout: Layout) -> u64 {
   exponents = min(u64(1) << layout.exponent_bits, u64(65 - layout.mantissa_bits))

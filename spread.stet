@@ -1,5 +1,5 @@
 // How far an estimate is likely to be from the true count.
-import ./layouts { Layout }
+import ./layouts { Layout, is_plain_integer }
 
 part proofs/spread
 
@@ -13,7 +13,7 @@ pub spec fn fits_an_int(value: u64) -> Bool { value < 1 << 63 }
 pub fn variance(layout: Layout, value: u64) -> F64 {
   claim if value < layout.exact_up_to() { result == 0.0 }
   claim if layout.exact_up_to() <= value
-      and (value <= layout.maximum() or layout.exponent_bits > 1)
+      and (value <= layout.maximum() or not is_plain_integer(layout))
       and fits_an_int(value) {
     0.25 <= result <= 1e41
   }
@@ -36,38 +36,14 @@ pub fn variance(layout: Layout, value: u64) -> F64 {
 pub fn variance_after_halving(layout: Layout, value: u64) -> F64 {
   claim if fits_an_int(value) { 0.0 <= result <= 1e40 }
 
-  // With one exponent bit, the counter is a plain integer, and no sum is ever rounded.
-  if value == 0 or layout.exponent_bits == 1 { 0.0 } else { squared_gaps(layout, value) }
+  if value == 0 or is_plain_integer(layout) { 0.0 } else { squared_gaps(layout, value) }
 }
 
 // Whether a layout's variances cover those of counts that were kept in another, and the rounding of
 // copying them. Wider gaps do, but a plain integer has no variance, and so needs no cover either.
 pub fn covers(layout: Layout, other: Layout) -> Bool {
-  other.exponent_bits == 1
-    or (layout.exponent_bits > 1 and layout.mantissa_bits <= other.mantissa_bits)
-}
-
-// The allowance that repeated halvings approach. Every allowance from here up can be loaded.
-const halving_limit = 1.0 / 3.0
-
-// Whether halvings and merges can leave an array with this allowance. Halvings alone take it from 0
-// toward a third, in fixed steps. Merging two halved arrays gives at least a half, and from there
-// the two can reach any number above a third, even infinity.
-pub fn can_come_from_halving(allowance: F64) -> Bool {
-  claim if result { allowance == 0.0 or allowance >= 0.25 }
-
-  if allowance >= halving_limit { return true }
-
-  // Each step fills two of a float's 53 bits, so the 27th reaches a third.
-  var step = 0.0
-  for _ in 0..27 {
-    invariant step == 0.0 or step >= 0.25
-
-    if allowance == step { return allowance.bits() == step.bits() }  // The bits tell 0 from -0.
-    step = step / 4.0 + 0.25
-  }
-
-  false
+  is_plain_integer(other)
+    or (not is_plain_integer(layout) and layout.mantissa_bits <= other.mantissa_bits)
 }
 
 // The sum of the squares of the gaps below a value, if gaps went on halving all the way down to 0.
