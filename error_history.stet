@@ -1,6 +1,6 @@
 // What an array remembers of the errors that its layout's own spreads leave out. Counters have no
 // room for their own history, so one record serves them all.
-import ./layouts { Layout }
+import ./layouts { Layout, MantissaBits, is_plain_integer }
 import ./spread
 
 // A layout needs two exponent bits to round anything.
@@ -15,11 +15,6 @@ pub data Inherited {
 
   // The most that they may have added to any one counter's variance.
   variance: F64,
-}
-
-// A spread doesn't depend on a layout's range, so this stands for any with that accuracy.
-pub fn Inherited.layout(self) -> Layout {
-  Layout { exponent_bits: 2, mantissa_bits: @mantissa_bits }
 }
 
 pub type History {
@@ -45,7 +40,7 @@ pub fn History.checked(layout: Layout, allowance: F64, inherited: Inherited?) ->
       error.variance > 0.0
     }
 
-    if not is_enough or spread.covers(layout, error.layout()) { return none }
+    if not is_enough or covers(layout, error.mantissa_bits) { return none }
   }
 
   History { allowance, inherited }
@@ -55,7 +50,7 @@ pub fn History.checked(layout: Layout, allowance: F64, inherited: Inherited?) ->
 pub fn History.exact_below(self, layout: Layout) -> u64 {
   if not is_never_halved(@allowance) { return 0 }
   inherited = @inherited else return layout.exact_up_to()
-  min(layout.exact_up_to(), inherited.layout().exact_up_to())
+  min(layout.exact_up_to(), spread.threshold(inherited.mantissa_bits))
 }
 
 // Estimates the variance of a counter that shows this value, and isn't full.
@@ -68,23 +63,41 @@ pub fn History.variance(self, layout: Layout, value: u64) -> F64 {
   @rounding_variance(layout, value) + @allowance
 }
 
+// The part of that variance that comes from rounding, in this layout or an earlier one.
 fn History.rounding_variance(self, layout: Layout, value: u64) -> F64 {
-  inherited = @not_covered_by(layout) else return @variance_if_kept_in(layout, value)
-  min(
-    @variance_if_kept_in(inherited.layout(), value),
-    spread.variance_after_halving(layout, value) + inherited.variance,
-  )
+  if @not_covered_by(layout) is some(inherited) {
+    return min(
+      @variance_if_kept_in(inherited.mantissa_bits, value),
+      own_variance(layout, value) + inherited.variance,
+    )
+  }
+
+  if is_plain_integer(layout) { 0.0 } else { @variance_if_kept_in(layout.mantissa_bits, value) }
 }
 
 // The inherited error, unless the layout's own spreads are wide enough for it.
 fn History.not_covered_by(self, layout: Layout) -> Inherited? {
   inherited = try @inherited
-  if spread.covers(layout, inherited.layout()) { none } else { inherited }
+  if covers(layout, inherited.mantissa_bits) { none } else { inherited }
 }
 
-fn History.variance_if_kept_in(self, layout: Layout, value: u64) -> F64 {
-  if is_never_halved(@allowance) { return spread.variance(layout, value) }
-  spread.variance_after_halving(layout, value)
+// What that part would be if the count had always had these mantissa bits, and enough range.
+fn History.variance_if_kept_in(self, mantissa_bits: MantissaBits, value: u64) -> F64 {
+  if is_never_halved(@allowance) { return spread.variance(mantissa_bits, value) }
+  spread.variance_without_threshold(mantissa_bits, value)
+}
+
+// The share of a copy's variance that its own layout accounts for. The rest is inherited. It's the
+// same formula before and after a halving, so that a halving can just quarter the rest.
+fn own_variance(layout: Layout, value: u64) -> F64 {
+  if is_plain_integer(layout) { return 0.0 }
+  spread.variance_without_threshold(layout.mantissa_bits, value)
+}
+
+// Whether a layout's own spreads are wide enough for counts that were rounded to these mantissa
+// bits, and for the rounding of copying them. A plain integer has no spread of its own.
+fn covers(layout: Layout, mantissa_bits: MantissaBits) -> Bool {
+  not is_plain_integer(layout) and layout.mantissa_bits <= mantissa_bits
 }
 
 pub fn History.merged(self, other: History) -> History {
@@ -122,12 +135,12 @@ pub fn History.copied(self, from: Layout, to: Layout, largest: u64) -> History {
   }
 
   if largest < @exact_below(from) { return History { allowance: @allowance } }
-  if spread.covers(to, from) {
+  if is_plain_integer(from) or covers(to, from.mantissa_bits) {
     return History { allowance: @allowance, inherited: @not_covered_by(to) }
   }
 
   // What the new layout leaves out grows with the count, so this is enough for the smaller ones.
-  missing = @rounding_variance(from, largest) - spread.variance_after_halving(to, largest)
+  missing = @rounding_variance(from, largest) - own_variance(to, largest)
   mantissa_bits = min(from.mantissa_bits, @inherited?.mantissa_bits else from.mantissa_bits)
   inherited: Inherited? = if is_never_halved(@allowance) {
     // The exception is a count at the old threshold, whose variance is put at 1.

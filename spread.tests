@@ -1,4 +1,4 @@
-import ./layouts { added, full_code, value_of }
+import ./layouts { Layout, added, full_code, value_of }
 import ./model
 
 test "the formula is the sum of gap² - gap" {
@@ -7,7 +7,7 @@ test "the formula is the sum of gap² - gap" {
     for code in 0..full_code(layout) {
       value = value_of(layout, code)
       expected = if value == layout.exact_up_to() { 1.0 } else { sum }
-      expect (variance(layout, value) - expected).abs() <= 1e-12 * expected
+      expect (variance(layout.mantissa_bits, value) - expected).abs() <= 1e-12 * expected
 
       gap = F64(model.gap_at(layout, value))
       sum += gap * gap - gap
@@ -17,7 +17,7 @@ test "the formula is the sum of gap² - gap" {
 
 // The variance without its allowance at the threshold, which is all that a merge has to carry over.
 fn earned(layout: Layout, value: u64) -> F64 {
-  if value == layout.exact_up_to() { 0.0 } else { variance(layout, value) }
+  if value == layout.exact_up_to() { 0.0 } else { variance(layout.mantissa_bits, value) }
 }
 
 // Whether, over all outcomes of merging any two counters with gaps of up to 8, the mean of a
@@ -45,17 +45,19 @@ fn covers_merges(layout: Layout, variance_at: fn(u64) -> F64) -> Bool {
 test "a merge never leaves the variance understated" {
   layout = Layout { exponent_bits: 5, mantissa_bits: each(0..5) }
   expect covers_merges(layout, value => earned(layout, value))
-  expect covers_merges(layout, value => variance_after_halving(layout, value))
+  expect covers_merges(layout, value => variance_without_threshold(layout.mantissa_bits, value))
 }
 
 test "a halving never leaves the variance understated" {
   for layout in model.all_layouts().filter(layout => layout.width() <= 8) {
     for code in 0..full_code(layout) {
       value = value_of(layout, code)
-      before = variance_after_halving(layout, value)
+      before = variance_without_threshold(layout.mantissa_bits, value)
       expect before >= earned(layout, value)
 
-      halves = [value / 2, value.ceil_div(2)].map(half => variance_after_halving(layout, half))
+      halves = [value / 2, value.ceil_div(2)].map(
+        half => variance_without_threshold(layout.mantissa_bits, half)
+      )
       expect (halves[0] + halves[1]) / 2.0 >= before / 4.0
     }
   }

@@ -20,17 +20,17 @@ proof fn gaps_of_two(value: Int, mantissas: Int) {
   claim gap * (F64(value) - power * 2.0 / 3.0) - F64(value) + power / 3.0 >= 0.25
 }
 
-proof fn past_the_threshold(layout: Layout, value: u64) {
-  spec threshold = 2 << layout.mantissa_bits
+proof fn past_the_threshold(mantissa_bits: MantissaBits, value: u64) {
+  spec last_exact = threshold(mantissa_bits)
 
-  claim if value > threshold and fits_an_int(value) {
-    squared_gaps(layout, value) - F64(value) + F64(threshold) / 3.0 >= 0.25
+  claim if value > last_exact and fits_an_int(value) {
+    squared_gaps(mantissa_bits, value) - F64(value) + F64(last_exact) / 3.0 >= 0.25
   }
 
-  if value <= threshold or not fits_an_int(value) { return }
-  mantissas = 1 << layout.mantissa_bits
+  if value <= last_exact or not fits_an_int(value) { return }
+  mantissas = 1 << mantissa_bits
   power = u64(1) << (value.bit_width() - 1)
   leading_bit(value)
   unfold squared_gaps
-  if power == threshold { gaps_of_two(value, mantissas) } else { prove power >= 4 * mantissas }
+  if power == last_exact { gaps_of_two(value, mantissas) } else { prove power >= 4 * mantissas }
 }
