@@ -30,8 +30,15 @@ pub type History {
 
 pub fn History.new() -> History { History {} }
 
+// An array only remembers an error that its layout's own spreads don't cover.
+pub spec fn History.suits(self, layout: Layout) -> Bool {
+  if @inherited is some(inherited) { not covers(layout, inherited.mantissa_bits) } else { true }
+}
+
 // Returns none if no array of this layout has such a history.
 pub fn History.checked(layout: Layout, allowance: F64, inherited: Inherited?) -> History? {
+  claim if result is some(history) { history.suits(layout) }
+
   if not can_come_from_halving(allowance) { return none }
   if inherited is some(error) {
     is_enough = if is_never_halved(allowance) {
@@ -56,7 +63,9 @@ pub fn History.exact_below(self, layout: Layout) -> u64 {
 // Estimates the variance of a counter that shows this value, and isn't full.
 pub fn History.variance(self, layout: Layout, value: u64) -> F64 {
   claim if value < @exact_below(layout) { result == 0.0 }
-  claim if @exact_below(layout) <= value < layout.maximum() and spread.fits_an_int(value) {
+  claim if @suits(layout)
+      and @exact_below(layout) <= value < layout.maximum()
+      and spread.fits_an_int(value) {
     result >= 0.25
   }
 
@@ -65,7 +74,7 @@ pub fn History.variance(self, layout: Layout, value: u64) -> F64 {
 
 // The part of that variance that comes from rounding, in this layout or an earlier one.
 fn History.rounding_variance(self, layout: Layout, value: u64) -> F64 {
-  if @not_covered_by(layout) is some(inherited) {
+  if @inherited is some(inherited) {
     return min(
       @variance_if_kept_in(inherited.mantissa_bits, value),
       own_variance(layout, value) + inherited.variance,
@@ -73,12 +82,6 @@ fn History.rounding_variance(self, layout: Layout, value: u64) -> F64 {
   }
 
   if is_plain_integer(layout) { 0.0 } else { @variance_if_kept_in(layout.mantissa_bits, value) }
-}
-
-// The inherited error, unless the layout's own spreads are wide enough for it.
-fn History.not_covered_by(self, layout: Layout) -> Inherited? {
-  inherited = try @inherited
-  if covers(layout, inherited.mantissa_bits) { none } else { inherited }
 }
 
 // What that part would be if the count had always had these mantissa bits, and enough range.
@@ -101,6 +104,10 @@ fn covers(layout: Layout, mantissa_bits: MantissaBits) -> Bool {
 }
 
 pub fn History.merged(self, other: History) -> History {
+  claim every layout: Layout {
+    if @suits(layout) and other.suits(layout) { result.suits(layout) }
+  }
+
   claim every layout: Layout {
     result.exact_below(layout) == min(@exact_below(layout), other.exact_below(layout))
   }
@@ -128,6 +135,7 @@ pub fn History.halved(self) -> History {
 
 // The history of a copy, given the largest of the counts that are below both maximums.
 pub fn History.copied(self, from: Layout, to: Layout, largest: u64) -> History {
+  claim result.suits(to)
   claim if largest < @exact_below(from) {
     result.exact_below(to) == to.exact_up_to()
   } else if largest < from.maximum() {
@@ -150,6 +158,12 @@ pub fn History.copied(self, from: Layout, to: Layout, largest: u64) -> History {
   }
 
   History { allowance: @allowance, inherited }
+}
+
+// The inherited error, unless the layout's own spreads are wide enough for it.
+fn History.not_covered_by(self, layout: Layout) -> Inherited? {
+  inherited = try @inherited
+  if covers(layout, inherited.mantissa_bits) { none } else { inherited }
 }
 
 // An error that's no more than the allowance's own rounding error is forgotten.

@@ -95,6 +95,7 @@ pub fn extension_size(bytes: [u8]) -> Size {
 
 // Reads the header that some bytes begin with.
 pub fn Header.parse(bytes: [u8]) -> Header fails LoadRefusal {
+  claim if succeeds { result.history.suits(result.layout) }
   claim never (fails :too_large(_))
 
   if not magic.bytes.starts_with(bytes.first_items(magic.size)) { fail :not_a_save }

@@ -115,6 +115,8 @@ pub fn Counters.merge_saved(edit self, bytes: [u8], random: fn() -> u64)
 
 // Loading adds the saved counts to this. Nothing is then rounded, so any random number will do.
 fn Counters.empty_for(header: Header) -> Counters {
+  proved require header.history.suits(header.layout)
+
   claim result.size == header.size and result.layout == header.layout
 
   var counters = Counters(header.size, header.layout)

@@ -73,6 +73,7 @@ pub type Counters {
 } where size * layout.width() <= 64 * words.size
   claim @words.size == (@size * @layout.width()).ceil_div(64)
   claim every index in 0..@size { code_in(@words, @layout, index) <= full_code(@layout) }
+  claim @history.suits(@layout)
 
 spec fn code_in(words: [u64], layout: Layout, index: Int) -> u64 {
   opaque
