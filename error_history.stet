@@ -25,7 +25,7 @@ pub type History {
 }
   claim is_never_halved(@allowance) or @allowance >= 0.25
   claim if @inherited is some(inherited) {
-    inherited.variance >= if is_never_halved(@allowance) { 1.0 } else { 0.0 }
+    inherited.variance >= if is_never_halved(@allowance) { spread.threshold_variance } else { 0.0 }
   }
 
 pub fn History.new() -> History { History {} }
@@ -42,7 +42,7 @@ pub fn History.checked(layout: Layout, allowance: F64, inherited: Inherited?) ->
   if not can_come_from_halving(allowance) { return none }
   if inherited is some(error) {
     is_enough = if is_never_halved(allowance) {
-      error.variance >= 1.0
+      error.variance >= spread.threshold_variance
     } else {
       error.variance > 0.0
     }
@@ -142,28 +142,38 @@ pub fn History.copied(self, from: Layout, to: Layout, largest: u64) -> History {
     result.exact_below(to) == min(@exact_below(from), to.exact_up_to())
   }
 
-  if largest < @exact_below(from) { return History { allowance: @allowance } }
-  if is_plain_integer(from) or covers(to, from.mantissa_bits) {
-    return History { allowance: @allowance, inherited: @not_covered_by(to) }
-  }
+  History { allowance: @allowance, inherited: @inherited_by_copy(from, to, largest) }
+}
 
-  // What the new layout leaves out grows with the count, so this is enough for the smaller ones.
-  missing = @rounding_variance(from, largest) - own_variance(to, largest)
+fn History.inherited_by_copy(self, from: Layout, to: Layout, largest: u64) -> Inherited? {
+  // If the largest count is exact, so are the others, and there's no error to remember.
+  if largest < @exact_below(from) { return none }
+  if is_more_accurate(to, than: from) { return @error_left_out(from, to, largest) }
+
+  // The old layout leaves nothing to remember, but one before it may.
+  earlier = try @inherited
+  if covers(to, earlier.mantissa_bits) { none } else { earlier }
+}
+
+fn is_more_accurate(layout: Layout, than: Layout) -> Bool {
+  not is_plain_integer(than) and not covers(layout, than.mantissa_bits)
+}
+
+// The error that counts up to the largest had before a copy, and that its own variance leaves out.
+fn History.error_left_out(self, from: Layout, to: Layout, largest: u64) -> Inherited? {
+  require not is_plain_integer(from)
+
   mantissa_bits = min(from.mantissa_bits, @inherited?.mantissa_bits else from.mantissa_bits)
-  inherited: Inherited? = if is_never_halved(@allowance) {
-    // The exception is a count at the old threshold, whose variance is put at 1.
-    Inherited { mantissa_bits, variance: if missing > 1.0 { missing } else { 1.0 } }
+
+  // What's missing grows with the count, so the largest count's is enough for the others.
+  missing = @rounding_variance(from, largest) - own_variance(to, largest)
+  if is_never_halved(@allowance) {
+    // But a count at the old threshold has a fixed variance, and may be missing nearly all of it.
+    least = spread.threshold_variance
+    Inherited { mantissa_bits, variance: if missing > least { missing } else { least } }
   } else {
     Inherited { mantissa_bits, variance: missing }.unless_lost_in(@allowance)
   }
-
-  History { allowance: @allowance, inherited }
-}
-
-// The inherited error, unless the layout's own spreads are wide enough for it.
-fn History.not_covered_by(self, layout: Layout) -> Inherited? {
-  inherited = try @inherited
-  if covers(layout, inherited.mantissa_bits) { none } else { inherited }
 }
 
 // An error that's no more than the allowance's own rounding error is forgotten.
