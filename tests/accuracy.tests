@@ -2,7 +2,7 @@
 // promises. The seeds are fixed, and each tolerance is several times the error of the sample.
 import random
 import tinycount { Counters, Layout }
-import ./save_model { byte, two_bytes }
+import ./fixtures { byte, two_bytes }
 
 const sample_size = 4000
 

@@ -1,6 +1,6 @@
 // The spreads of counts that have been copied into a more accurate layout.
 import tinycount { Counters, Layout }
-import ./save_model { byte, holding, more_accurate_copy, shown, six_bits, two_bytes }
+import ./fixtures { byte, holding, more_accurate_copy, shown, six_bits, two_bytes }
 
 test "a large count doesn't widen the other spreads, in a copy, its save or a copy back" {
   copied = more_accurate_copy()

@@ -1,7 +1,7 @@
 import random
 import tinycount { Counters, Layout }
 import ../model
-import ./save_model { byte, holding, plain_32, scattered, shown, two_bytes }
+import ./fixtures { byte, holding, plain_32, scattered, shown, two_bytes }
 
 const short_byte = Layout { exponent_bits: 4, mantissa_bits: 4 }
 const plain_byte = Layout { exponent_bits: 1, mantissa_bits: 7 }

@@ -1,9 +1,9 @@
 import random
 import tinycount { Counters, Layout, LoadRefusal }
 import ../model
-import ./save_model {
-  Save, byte, five_counters, holding, impossible_saves, large_array, scattered, shown, small_saves,
-}
+import ./fixtures { byte, holding, more_accurate_copy, scattered, shown, two_bytes }
+import ./sample_saves { five_counters, impossible_saves, large_array, small_saves }
+import ./save_model { Save }
 
 // Loads bytes in pieces whose sizes go round this list.
 fn load_cut(bytes: [u8], sizes: [Int], max_bytes: Int) -> Counters {
@@ -44,7 +44,7 @@ test "a loaded array remembers that it was halved" {
 }
 
 test "a more accurate copy loads as it was, until halvings fade it back to version 1" {
-  var counters = save_model.more_accurate_copy()
+  var counters = more_accurate_copy()
   for _ in 0..60 {
     expect load(counters.save()) == counters
     counters.halve(() => 0)
@@ -54,7 +54,7 @@ test "a more accurate copy loads as it was, until halvings fade it back to versi
 }
 
 test "every inherited variance that merging reaches loads, up to infinity" {
-  var counters = holding([16]).copy_as(save_model.two_bytes, () => 0)
+  var counters = holding([16]).copy_as(two_bytes, () => 0)
   counters.reset(0)
   for _ in 0..1030 {
     counters.merge(copy counters, () => 0)
@@ -160,7 +160,7 @@ test "every beginning of a save is cut short, and anything after its end is dama
 test "changing any one byte gets a save refused, and never as too large" {
   max_bytes = each(0, 1000)
   for saved in small_saves() {
-    save_model.each_change(saved, (changed, expected) => {
+    sample_saves.each_change(saved, (changed, expected) => {
       expect load(changed, max_bytes) fails refusal and refusal == expected
     })
   }

@@ -1,7 +1,9 @@
 import random
 import tinycount { Counters, Layout, LoadRefusal, Mismatch }
 import ../model
-import ./save_model { Save, byte, holding, impossible_saves, scattered, shown, small_saves }
+import ./fixtures { byte, holding, scattered, shown }
+import ./sample_saves { impossible_saves, small_saves }
+import ./save_model { Save }
 
 fn halved_save() -> List<u8> {
   var counters = holding([12, 0])
@@ -86,7 +88,7 @@ fn expect_refused(before: Counters, bytes: [u8], expected: LoadRefusal) {
 test "bytes that are changed, cut or extended are refused as such, whether or not they'd match" {
   counters = holding(List.filled(each(5, 100), u64(1000)))
   for saved in small_saves() {
-    save_model.each_change(
+    sample_saves.each_change(
       saved,
       (changed, expected) => expect_refused(counters, changed, expected),
     )

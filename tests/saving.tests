@@ -2,9 +2,9 @@ import codec
 import random
 import tinycount { Counters, Layout }
 import ../model
-import ./save_model {
-  Save, byte, holding, large_array, plain_32, scattered, shown, six_bits, two_bytes,
-}
+import ./fixtures { byte, holding, plain_32, scattered, shown, six_bits, two_bytes }
+import ./sample_saves { large_array }
+import ./save_model { Save }
 
 // These three were made from the README with Python's struct and zlib. Users have bytes like them,
 // so they must never change.
