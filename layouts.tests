@@ -1,7 +1,6 @@
 import random
 import ./model
-
-const byte = Layout { exponent_bits: 5, mantissa_bits: 3 }
+import ./tests/fixtures { byte }
 
 test "the values of the codes, worked by hand" {
   layout = Layout { exponent_bits: 2, mantissa_bits: 2 }

@@ -2,13 +2,9 @@ import random
 import sim
 import tasks
 import ./model
-
-const byte = Layout { exponent_bits: 5, mantissa_bits: 3 }
-
-fn Counters.values(self) -> List<u64> { List.filled_by(@size, index => @get(index)) }
+import ./tests/fixtures { byte, holding, plain_byte, seven_bits, values }
 
 test "counters take their width and no more, up to a whole word" {
-  seven_bits = Layout { exponent_bits: 5, mantissa_bits: 2 }
   expect Counters(0, seven_bits).byte_size() == 0
   expect Counters(64, seven_bits).byte_size() == 56
   expect Counters(65, seven_bits).byte_size() == 64
@@ -29,10 +25,10 @@ test "a full counter stays at its maximum until it's reset" {
 
   counters.add(1, 1 << 30, 0)
   counters.add(1, each(0, 1, u64.max_value()), each(0, u64.max_value()))
-  expect counters.is_full(1) and counters.values() == [0, byte.maximum(), 0]
+  expect counters.is_full(1) and values(counters) == [0, byte.maximum(), 0]
 
   counters.reset(1)
-  expect not counters.is_full(1) and counters.values() == [0, 0, 0]
+  expect not counters.is_full(1) and values(counters) == [0, 0, 0]
 }
 
 test "adding and resetting match a list of plain values, in every layout" {
@@ -51,7 +47,7 @@ test "adding and resetting match a list of plain values, in every layout" {
         expected[index] = model.added(layout, expected[index], amount, draw)
       }
 
-      expect counters.values() == expected
+      expect values(counters) == expected
       expect counters.is_full(index) == (expected[index] == model.maximum(layout))
     }
   }
@@ -73,7 +69,7 @@ test "an increment in a batch has the model's odds at every gap, in every layout
       value = u64(1) << power
       gap = u64(model.gap_at(layout, value))
       for draw in [1, gap / 2, gap] {
-        var counters = filled(1, layout, value)
+        var counters = holding([value], layout)
         counters.increment_all([0], () => draw)
         expect counters.get(0) == model.added(layout, value, 1, draw)
       }
@@ -136,31 +132,25 @@ test "merging matches the model, in every layout" {
     draw = rng.next()
     expected = List.filled_by(size, i => model.added(layout, counters.get(i), other.get(i), draw))
     counters.merge(other, () => draw)
-    expect counters.values() == expected
+    expect values(counters) == expected
   }
-}
-
-fn filled(size: Size, layout: Layout, count: u64) -> Counters {
-  var counters = Counters(size, layout)
-  for index in 0..size { counters.add(index, count, 0) }
-  counters
 }
 
 test "arrays that don't match are refused, and neither counts nor spreads change" {
   (size, exponent_bits, mantissa_bits) =
     each((1, 5, 3), (3, 5, 3), (0, 5, 3), (2, 4, 4), (2, 4, 3), (2, 6, 3), (2, 5, 2), (2, 5, 4))
-  var other = filled(size, Layout { exponent_bits, mantissa_bits }, 6)
+  var other = holding(List.filled(size, u64(6)), Layout { exponent_bits, mantissa_bits })
   other.halve(() => 0)
 
-  var counters = filled(2, byte, 5)
+  var counters = holding([5, 5])
   if size == 2 {
     expect counters.merge(other, () => 0) fails :different_layouts
   } else {
     expect counters.merge(other, () => 0) fails :different_sizes
   }
 
-  expect counters == filled(2, byte, 5)
-  expect counters.values() == [5, 5] and counters.estimate(0).spread == 0.0
+  expect counters == holding([5, 5])
+  expect values(counters) == [5, 5] and counters.estimate(0).spread == 0.0
 }
 
 test "both kinds of halving match the model, in every layout" {
@@ -171,16 +161,16 @@ test "both kinds of halving match the model, in every layout" {
   for layout in model.all_layouts() {
     var counters = varied(size, layout, edit rng)
     var lossy = copy counters
-    before = counters.values()
+    before = values(counters)
     maximum = model.maximum(layout)
 
     counters.halve(() => draw)
-    expect counters.values() == before.map(value => {
+    expect values(counters) == before.map(value => {
       if value == maximum { value } else { model.halved(value, goes_up) }
     })
 
     lossy.halve_lossy(() => draw)
-    expect lossy.values() == before.map(value => model.halved(value, goes_up))
+    expect values(lossy) == before.map(value => model.halved(value, goes_up))
   }
 }
 
@@ -190,7 +180,7 @@ test "counters in one word are rounded independently when they're halved" {
     var counters = Counters(4, byte)
     for index in 0..4 { counters.add(index, 1, 0) }
     counters.halve(() => rng.next())
-    outcomes.add(counters.values())
+    outcomes.add(values(counters))
   }
 
   expect outcomes.size == 16
@@ -210,11 +200,9 @@ fn Counters.halve_either(edit self, is_lossy: Bool, random: fn() -> u64) {
   if is_lossy { @halve_lossy(random) } else { @halve(random) }
 }
 
-// This layout never rounds a sum, so all of its spread comes from halving.
-const plain_byte = Layout { exponent_bits: 1, mantissa_bits: 7 }
-
+// A plain byte never rounds a sum, so all of its spread comes from halving.
 test "an odd count that's halved is off by a half, and its spread says so" {
-  var counters = filled(1, plain_byte, 5)
+  var counters = holding([5], plain_byte)
   draw = each(0, u64.max_value())
   counters.halve_either(is_lossy: each(false, true), () => draw)
   expect (F64(counters.get(0)) - 2.5).abs() == 0.5
@@ -222,7 +210,7 @@ test "an odd count that's halved is off by a half, and its spread says so" {
 }
 
 test "merging a fresh array into a halved one leaves its spreads as they were" {
-  var counters = filled(1, each(byte, plain_byte), 5)
+  var counters = holding([5], each(byte, plain_byte))
   counters.halve(() => 0)
   before = counters.estimate(0)
   counters.merge(Counters(1, counters.layout), () => 0)
@@ -230,7 +218,7 @@ test "merging a fresh array into a halved one leaves its spreads as they were" {
 }
 
 test "the variances of halved arrays add up when they're merged" {
-  var shard = filled(1, plain_byte, 1), total = Counters(1, plain_byte)
+  var shard = holding([1], plain_byte), total = Counters(1, plain_byte)
   shard.halve(() => 0)
 
   // The number of heads in 16 tosses has a standard deviation of 2.
@@ -261,7 +249,7 @@ test "a spread is that of counting by ones, all over every layout's range" {
   for layout in model.all_layouts() {
     for value in model.sample_values(layout).filter(value => value < layout.maximum()) {
       expected = if value == layout.exact_up_to() { 1.0 } else { model.variance(layout, value) }
-      variance = filled(1, layout, value).estimate(0).spread.powi(2)
+      variance = holding([value], layout).estimate(0).spread.powi(2)
       expect (variance - expected).abs() <= 1e-12 * expected
     }
   }
@@ -270,7 +258,7 @@ test "a spread is that of counting by ones, all over every layout's range" {
 test "a spread covers what's left of its error as a count fades, in every layout" {
   draw = each(0, u64.max_value())
   for layout in model.all_layouts() {
-    var counters = filled(1, layout, value_of(layout, full_code(layout) - 1))
+    var counters = holding([value_of(layout, full_code(layout) - 1)], layout)
     var error = model.variance(layout, counters.get(0)).sqrt()
     for _ in 0..64 {
       counters.halve(() => draw)

@@ -1,6 +1,8 @@
 // The spreads of counts that have been copied into a more accurate layout.
 import tinycount { Counters, Layout }
-import ./fixtures { byte, holding, more_accurate_copy, shown, six_bits, two_bytes }
+import ./fixtures {
+  byte, holding, more_accurate_copy, plain_32, seven_bits, shown, six_bits, two_bytes,
+}
 
 test "a large count doesn't widen the other spreads, in a copy, its save or a copy back" {
   copied = more_accurate_copy()
@@ -18,9 +20,8 @@ test "nor does it widen those of an array that the copy is merged into" {
 }
 
 test "the variances that copies inherit add up when they're merged" {
-  plain = Layout { exponent_bits: 1, mantissa_bits: 31 }
-  shard = holding([1024]).copy_as(plain, () => 0)
-  var total = Counters(1, plain)
+  shard = holding([1024]).copy_as(plain_32, () => 0)
+  var total = Counters(1, plain_32)
   for _ in 0..100 { total.merge(shard, () => 0) }
   expect (total.estimate(0).spread / shard.estimate(0).spread - 10.0).abs() < 1e-9
 }
@@ -54,7 +55,6 @@ test "merged copies have the spreads of the less accurate origin, either way rou
 }
 
 test "further copies keep an inherited spread, until one's own layout covers it" (draw: u64) {
-  seven_bits = Layout { exponent_bits: 5, mantissa_bits: 2 }
   first = holding([14, 1024]).copy_as(two_bytes, () => draw)
   second = first.copy_as(Layout { exponent_bits: 5, mantissa_bits: 7 }, () => draw)
   expect shown(second) == ["14", "1024 ± 207"] and second.save()[7] == 2

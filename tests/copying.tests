@@ -1,10 +1,9 @@
 import random
 import tinycount { Counters, Layout }
 import ../model
-import ./fixtures { byte, holding, plain_32, scattered, shown, two_bytes }
-
-const short_byte = Layout { exponent_bits: 4, mantissa_bits: 4 }
-const plain_byte = Layout { exponent_bits: 1, mantissa_bits: 7 }
+import ./fixtures {
+  byte, holding, plain_32, plain_byte, scattered, short_byte, shown, two_bytes, values,
+}
 
 test "exact counts stay exact in a wider copy, which counts on by itself" (draw: u64) {
   original = holding([0, 1, 12, 15])
@@ -27,9 +26,9 @@ test "a count between two values goes to each with fair odds, and the original i
   copied = original.copy_as(byte, () => rng.next())
   expect original.byte_size() == 200_000 and copied.byte_size() == 100_000
 
-  values = List.filled_by(copied.size, index => copied.get(index))
-  expect values.all(value => value is 960 | 1024)
-  expect 61_500 <= values.count(value => value == 1024) <= 63_500
+  rounded = values(copied)
+  expect rounded.all(value => value is 960 | 1024)
+  expect 61_500 <= rounded.count(value => value == 1024) <= 63_500
   expect original.save() == saved
 }
 
@@ -75,11 +74,11 @@ test "once its full counters are reset, an array copies into more range" (draw: 
 
 // Expects the model's refusals, and resets each counter that they name.
 fn ready_to_copy(take counters: Counters, to: Layout) -> Counters {
-  var values = List.filled_by(counters.size, index => counters.get(index))
-  while model.refused_index(counters.layout, to, values) is some(index) {
+  var modeled = values(counters)
+  while model.refused_index(counters.layout, to, modeled) is some(index) {
     expect counters.copy_as(to, () => 0) fails refusal and refusal.index == index
     counters.reset(index)
-    values[index] = 0
+    modeled[index] = 0
   }
 
   counters

@@ -3,8 +3,7 @@
 // array has one counter, so that no larger neighbor pads its spread.
 import random
 import tinycount { Counters, Layout }
-
-const plain_32 = Layout { exponent_bits: 1, mantissa_bits: 31 }
+import ./fixtures { plain_32 }
 
 // Leaving out rarer outcomes keeps their number down.
 const least_odds = 1e-12

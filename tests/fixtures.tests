@@ -3,8 +3,13 @@ import random
 import tinycount { Counters, Layout }
 
 pub const six_bits = Layout { exponent_bits: 5, mantissa_bits: 1 }
+pub const seven_bits = Layout { exponent_bits: 5, mantissa_bits: 2 }
 pub const byte = Layout { exponent_bits: 5, mantissa_bits: 3 }
 pub const two_bytes = Layout { exponent_bits: 5, mantissa_bits: 11 }
+pub const short_byte = Layout { exponent_bits: 4, mantissa_bits: 4 }
+
+// These are plain integers, which never round a sum.
+pub const plain_byte = Layout { exponent_bits: 1, mantissa_bits: 7 }
 pub const plain_32 = Layout { exponent_bits: 1, mantissa_bits: 31 }
 
 pub fn holding(counts: [u64], layout: Layout = byte) -> Counters {
@@ -25,8 +30,19 @@ pub fn scattered(size: Size, layout: Layout, share: F64, edit rng: random.Rng) -
   counters
 }
 
+// Two counters that held 12 and 0, after one halving.
+pub fn halved_pair() -> Counters {
+  var counters = holding([12, 0])
+  counters.halve(() => 0)
+  counters
+}
+
 pub fn more_accurate_copy() -> Counters {
   holding([0, 12, 1024, 2_952_790_016]).copy_as(two_bytes, () => 0)
+}
+
+pub fn values(counters: Counters) -> List<u64> {
+  List.filled_by(counters.size, index => counters.get(index))
 }
 
 pub fn shown(counters: Counters) -> List<Text> {

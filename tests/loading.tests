@@ -1,7 +1,9 @@
 import random
 import tinycount { Counters, Layout, LoadRefusal }
 import ../model
-import ./fixtures { byte, holding, more_accurate_copy, scattered, shown, two_bytes }
+import ./fixtures {
+  byte, halved_pair, holding, more_accurate_copy, scattered, seven_bits, shown, two_bytes,
+}
 import ./sample_saves { five_counters, impossible_saves, large_array, small_saves }
 import ./save_model { Save }
 
@@ -38,9 +40,7 @@ test "exact, approximate and full counters load as they were" {
 }
 
 test "a loaded array remembers that it was halved" {
-  var counters = holding([12, 0])
-  counters.halve(() => 0)
-  expect shown(load(counters.save())) == ["6 ± 2", "0 ± 1"]
+  expect shown(load(halved_pair().save())) == ["6 ± 2", "0 ± 1"]
 }
 
 test "a more accurate copy loads as it was, until halvings fade it back to version 1" {
@@ -134,7 +134,7 @@ test "every allowance that halving and merging reach loads, up to infinity" {
 }
 
 test "the limit allows exactly the memory that the array reports" {
-  counters = Counters(65, Layout { exponent_bits: 5, mantissa_bits: 2 })
+  counters = Counters(65, seven_bits)
   expect load(counters.save(), max_bytes: each(64, Int.max_value())) == counters
   expect load(counters.save(), max_bytes: each(63, 0, -1)) fails :too_large(64)
   expect load(Counters(0, byte).save(), max_bytes: 0).layout == byte

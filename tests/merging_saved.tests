@@ -1,19 +1,13 @@
 import random
 import tinycount { Counters, Layout, LoadRefusal, Mismatch }
 import ../model
-import ./fixtures { byte, holding, scattered, shown }
+import ./fixtures { byte, halved_pair, holding, scattered, short_byte, shown }
 import ./sample_saves { impossible_saves, small_saves }
 import ./save_model { Save }
 
-fn halved_save() -> List<u8> {
-  var counters = holding([12, 0])
-  counters.halve(() => 0)
-  counters.save()
-}
-
 test "a halved array's bytes bring their allowance with them" {
   var counters = holding([3, 4])
-  counters.merge_saved(halved_save(), () => 0)
+  counters.merge_saved(halved_pair().save(), () => 0)
   expect shown(counters) == ["9 ± 2", "4 ± 1"]
 }
 
@@ -65,9 +59,9 @@ test "a mismatch is refused in merge's order and words, and changes nothing" {
   )
 
   counts: List<u64> = [3, 4, 0]
-  before = holding(counts[..size], Layout { exponent_bits: 4, mantissa_bits: 4 })
+  before = holding(counts[..size], short_byte)
   var counters = copy before
-  expect counters.merge_saved(halved_save(), () => 0) fails Mismatch(mismatch)
+  expect counters.merge_saved(halved_pair().save(), () => 0) fails Mismatch(mismatch)
     and "{mismatch}" == text
   expect counters == before and shown(counters)[..2] == ["3", "4"]
 }

@@ -2,7 +2,7 @@ import codec
 import random
 import tinycount { Counters, Layout }
 import ../model
-import ./fixtures { byte, holding, plain_32, scattered, shown, six_bits, two_bytes }
+import ./fixtures { byte, halved_pair, holding, plain_32, scattered, shown, six_bits, two_bytes }
 import ./sample_saves { large_array }
 import ./save_model { Save }
 
@@ -19,8 +19,7 @@ const inherited_sample =
     + "03000000000000f03f00000c0010000000c329d944"
 
 test "version 1's packed form" {
-  var counters = holding([12, 0])
-  counters.halve(() => 0)
+  counters = halved_pair()
   expect codec.hex(counters.save()) == packed_sample
   expect Counters.load(codec.from_hex(packed_sample) else panic("it's hex")) == counters
 }
