@@ -1,6 +1,7 @@
 // The layouts and arrays that the tests share.
 import random
 import tinycount { Counters, Layout }
+import ../model
 
 pub const six_bits = Layout { exponent_bits: 5, mantissa_bits: 1 }
 pub const seven_bits = Layout { exponent_bits: 5, mantissa_bits: 2 }
@@ -47,4 +48,16 @@ pub fn values(counters: Counters) -> List<u64> {
 
 pub fn shown(counters: Counters) -> List<Text> {
   List.filled_by(counters.size, index => "{counters.estimate(index)}")
+}
+
+// Expects the model's refusals of a copy, and resets each counter that they name.
+pub fn ready_to_copy(take counters: Counters, to: Layout) -> Counters {
+  var modeled = values(counters)
+  while model.refused_index(counters.layout, to, modeled) is some(index) {
+    expect counters.copy_as(to, () => 0) fails refusal and refusal.index == index
+    counters.reset(index)
+    modeled[index] = 0
+  }
+
+  counters
 }
