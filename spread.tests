@@ -1,7 +1,7 @@
 import ./layouts { Layout, added, full_code, value_of }
 import ./model
 
-test "the formula is the sum of gap² - gap" {
+test "a value's variance is the sum of gap² - gap over the gaps below it" {
   for layout in model.all_layouts().filter(layout => layout.width() <= 10) {
     var sum = 0.0
     for code in 0..full_code(layout) {

@@ -47,7 +47,7 @@ test "a large count doesn't widen the other spreads, in a copy, its save or a co
   expect shown(copied.copy_as(byte, () => 0)) == shown(copied)
 }
 
-test "nor does it widen those of an array that the copy is merged into" {
+test "a copy's large count doesn't widen the other spreads of an array that it's merged into" {
   var mine = holding([100, 3, 0, 0], two_bytes), by_bytes = holding([100, 3, 0, 0], two_bytes)
   mine.merge(more_accurate_copy(), () => 0)
   by_bytes.merge_saved(more_accurate_copy().save(), () => 0)

@@ -117,7 +117,7 @@ test "over all outcomes, a copy's spread covers its error, whatever is done with
 }
 
 // After a long count, neither bound has much to spare.
-test "it does so as a long count fades, before or after its copy, and is merged" {
+test "a long count's spread covers its error when it's halved before or after a copy, or merged" {
   mantissa_bits = each(0..3)
   layout = each(plain_32, Layout { exponent_bits: 5, mantissa_bits: mantissa_bits + 1 })
   var original = Outcomes(Layout { exponent_bits: 5, mantissa_bits })

@@ -133,14 +133,14 @@ test "every allowance that halving and merging reach loads, up to infinity" {
   expect counters.estimate(0).spread == F64.infinity() and not counters.is_full(0)
 }
 
-test "the limit allows exactly the memory that the array reports" {
+test "a load's limit allows exactly the memory that the array reports" {
   counters = Counters(65, seven_bits)
   expect load(counters.save(), max_bytes: each(64, Int.max_value())) == counters
   expect load(counters.save(), max_bytes: each(63, 0, -1)) fails :too_large(64)
   expect load(Counters(0, byte).save(), max_bytes: 0).layout == byte
 }
 
-test "the default limit is 1 GiB, and a larger array takes no memory" {
+test "a load's default limit is 1 GiB, and a larger array takes no memory" {
   var pieces: List<List<u8>> = [Save { size: (1 << 30) + 1 }.bytes()]
   expect Counters.load(pieces[0]) fails :too_large(1_073_741_832)
   expect Counters.load_in_pieces(() => pieces.pop()) fails :too_large(1_073_741_832)
@@ -194,7 +194,7 @@ test "a body with the right checksum only loads if it's just what its array save
   }
 }
 
-test "each refusal has plain text" {
+test "each refusal to load has plain text" {
   refusals: List<LoadRefusal> = [:not_a_save, :newer_version, :cut_short, :damaged, :too_large(64)]
   expect refusals.map(refusal => "{refusal}") == [
     "these bytes are not a saved array",

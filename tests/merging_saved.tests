@@ -31,7 +31,7 @@ fn expect_same_as_merge(start: Counters, other: Counters, edit rng: random.Rng) 
   expect direct == by_loading and rng.next() == same_rng.next()
 }
 
-test "it's the same as loading and merging, and draws as many numbers, in every layout" {
+test "merging a save matches loading and merging, and draws as many numbers, in every layout" {
   size = each(0, 1, 64, 333)
   share = each(0.01, 0.1, 1.0)
   var rng = random.new(size)
@@ -45,14 +45,14 @@ test "it's the same as loading and merging, and draws as many numbers, in every 
 }
 
 // In the sparse save, the entries on either side of a block's end are in one group.
-test "it's the same for a save of several blocks" {
+test "merging a save of several blocks is the same as loading and merging" {
   layout = Layout { exponent_bits: 5, mantissa_bits: each(2, 3) }
   var rng = random.new(1), other = Counters(120_000, layout)
   for index in 1..each(8000, other.size) { other.add(index, 100, rng.next()) }
   expect_same_as_merge(scattered(other.size, layout, 0.5, edit rng), other, edit rng)
 }
 
-test "a mismatch is refused in merge's order and words, and changes nothing" {
+test "a save that doesn't match is refused in merge's order and words, and changes nothing" {
   (size, text) = each(
     (3, "can't merge arrays that have different numbers of counters"),
     (2, "can't merge counters that have different layouts"),
@@ -66,7 +66,7 @@ test "a mismatch is refused in merge's order and words, and changes nothing" {
   expect counters == before and shown(counters)[..2] == ["3", "4"]
 }
 
-test "no memory limit applies" {
+test "no memory limit applies to merging a save" {
   var counters = holding([1])
   expect counters.merge_saved(Save { size: 1 << 56 }.bytes(), () => 0) fails :different_sizes
 }
@@ -79,7 +79,7 @@ fn expect_refused(before: Counters, bytes: [u8], expected: LoadRefusal) {
   expect counters == before
 }
 
-test "bytes that are changed, cut or extended are refused as such, whether or not they'd match" {
+test "a merge refuses changed, cut or extended bytes as such, whether or not they'd match" {
   counters = holding(List.filled(each(5, 100), u64(1000)))
   for saved in small_saves() {
     sample_saves.each_change(
@@ -91,7 +91,7 @@ test "bytes that are changed, cut or extended are refused as such, whether or no
   }
 }
 
-test "impossible contents change nothing, even after counts that were fine" {
+test "merging an impossible save changes nothing, even after counts that were fine" {
   counters = holding(List.filled(each(1, 7, 100), u64(1000)), Layout {
     exponent_bits: each(5, 6),
     mantissa_bits: 3,

@@ -18,13 +18,13 @@ const inherited_sample =
   "54494e59434e5402050b030000000000000002000000000000000000000000000000c4f21d1f"
     + "03000000000000f03f00000c0010000000c329d944"
 
-test "version 1's packed form" {
+test "a packed array saves to version 1's known bytes, and loads from them" {
   counters = halved_pair()
   expect codec.hex(counters.save()) == packed_sample
   expect Counters.load(codec.from_hex(packed_sample) else panic("it's hex")) == counters
 }
 
-test "version 1's sparse form" {
+test "a sparse array saves to version 1's known bytes, and loads from them" {
   var counters = Counters(1000, six_bits)
   counters.add(999, 1024, 0)
   counters.add(7, 3, 0)
@@ -32,7 +32,7 @@ test "version 1's sparse form" {
   expect Counters.load(codec.from_hex(sparse_sample) else panic("it's hex")) == counters
 }
 
-test "version 2" {
+test "a more accurate copy saves to version 2's known bytes, and loads from them" {
   counters = holding([0, 12, 16]).copy_as(two_bytes, () => 0)
   expect codec.hex(counters.save()) == inherited_sample
   expect Counters.load(codec.from_hex(inherited_sample) else panic("it's hex")) == counters
