@@ -10,15 +10,34 @@ import ./proofs/lane_laws
 part proofs/save_format
 
 const magic = "TINYCNT"
-const newest_version = 2
-const fields_size = 34
 pub const checksum_size = 4
 
-// Both versions begin with these bytes, so a changed version number is seen as damage.
-pub const common_size = fields_size + checksum_size
+// Every header begins with a common part, whose values are at these offsets. It ends with its own
+// checksum, so a version number that's changed to another known one is seen as damage.
+const version_at = 7
+const exponent_bits_at = 8
+const mantissa_bits_at = 9
+const size_at = 10
+const nonzero_count_at = 18
+const allowance_at = 26
+const common_checksum_at = 34
+const common_size = common_checksum_at + checksum_size
 
-// Version 2's header goes on with the mantissa bits and the variance that a copy inherited.
+// If the array has an inherited error, the header goes on with an inherited part.
+const inherited_bits_at = 38
+const inherited_variance_at = 39
 const inherited_size = 9
+
+table Version    | number: u8 | header_size: Size {
+  common_only    | 1          | common_size
+  with_inherited | 2          | common_size + inherited_size
+}
+
+const newest_version = Version.with_inherited
+
+fn Version.numbered(number: u8) -> Version? {
+  Version.all.first_where(version => version.number == number)
+}
 
 // An index and a code.
 const entry_size = 12
@@ -46,8 +65,8 @@ pub LoadRefusal is Shown {
 pub data Header { layout: Layout, size: Size, nonzero_count: u64, history: History }
 
 // Only an array that needs version 2 gets it, so that older readers can load all the others.
-fn Header.version(self) -> u8 {
-  if @history.inherited is none { 1 } else { 2 }
+fn Header.version(self) -> Version {
+  if @history.inherited is none { :common_only } else { :with_inherited }
 }
 
 // The memory that the array reports.
@@ -64,33 +83,40 @@ pub fn Header.body_size(self) -> Int {
 pub fn Header.block_size(self) -> Int { 64 * groups.group_width(@layout) * entry_size }
 
 pub fn Header.bytes(self) -> List<u8> {
-  @fields() + crc.crc32(0, @fields()).le_bytes() + @extension()
+  @common_values() + crc.crc32(0, @common_values()).le_bytes() + @inherited_part()
 }
 
 // The body's checksum carries on from this, so that one save's body doesn't pass under another's
-// header. It leaves out the first checksum's bytes, which would cancel the fields out of it.
-pub fn Header.checksum(self) -> u32 { crc.crc32(0, @fields() + @extension()) }
+// header. It leaves out the common part's checksum, which would cancel that part out of it.
+pub fn Header.checksum(self) -> u32 { crc.crc32(0, @common_values() + @inherited_part()) }
 
-fn Header.fields(self) -> List<u8> {
+// The common part, up to its checksum.
+fn Header.common_values(self) -> List<u8> {
   var bytes = copy magic.bytes
-  bytes.extend([@version(), u8(@layout.exponent_bits), u8(@layout.mantissa_bits)])
+  bytes.extend([@version().number, u8(@layout.exponent_bits), u8(@layout.mantissa_bits)])
   bytes.put_le64(u64(@size))
   bytes.put_le64(u64(@nonzero_count))
   bytes.put_le64(@history.allowance.bits())
   bytes
 }
 
-fn Header.extension(self) -> List<u8> {
+fn Header.inherited_part(self) -> List<u8> {
   inherited = @history.inherited else return []
   var bytes: List<u8> = [u8(inherited.mantissa_bits)]
   bytes.put_le64(inherited.variance.bits())
   bytes
 }
 
-// How much of a header follows its common part. That's 0 if the bytes end before then, so that a
-// source that has ended isn't read again.
-pub fn extension_size(bytes: [u8]) -> Size {
-  if bytes.size >= common_size and bytes[magic.size] == 2 { inherited_size } else { 0 }
+// Reads a header and no more. `read` returns as many bytes as it's asked for, unless they run out.
+pub fn Header.read<E>(read: fn(Size) -> List<u8> fails E) -> Header fails E | LoadRefusal {
+  var bytes = read(common_size)
+
+  // A source that has run out isn't read again.
+  if bytes.size == common_size and Version.numbered(bytes[version_at]) is some(version) {
+    bytes += read(version.header_size - common_size)
+  }
+
+  Header.parse(bytes)
 }
 
 // Reads the header that some bytes begin with.
@@ -101,37 +127,42 @@ pub fn Header.parse(bytes: [u8]) -> Header fails LoadRefusal {
   if not magic.bytes.starts_with(bytes.first_items(magic.size)) { fail :not_a_save }
 
   // Nothing is known of a newer version's header, not even its size.
-  version = bytes.get(magic.size) else fail :cut_short
-  if version > newest_version { fail :newer_version }
+  number = bytes.get(version_at) else fail :cut_short
+  if number > newest_version.number { fail :newer_version }
   if bytes.size < common_size { fail :cut_short }
-  if version == 0 or bytes.load_le32(fields_size) != crc.crc32(0, bytes[..fields_size]) {
+  if bytes.load_le32(common_checksum_at) != crc.crc32(0, bytes[..common_checksum_at]) {
     fail :damaged
   }
 
-  exponent_bits = ExponentBits.of(bytes[8]) else fail :damaged
-  mantissa_bits = MantissaBits.of(bytes[9]) else fail :damaged
+  version = Version.numbered(number) else fail :damaged
+  exponent_bits = ExponentBits.of(bytes[exponent_bits_at]) else fail :damaged
+  mantissa_bits = MantissaBits.of(bytes[mantissa_bits_at]) else fail :damaged
   if exponent_bits + mantissa_bits > layouts.max_width { fail :damaged }
-  size = Size.of(bytes.load_le64(10)) else fail :damaged
-  nonzero_count = bytes.load_le64(18)
-  allowance = F64.from_bits(bytes.load_le64(26))
+  size = Size.of(bytes.load_le64(size_at)) else fail :damaged
+  nonzero_count = bytes.load_le64(nonzero_count_at)
+  allowance = F64.from_bits(bytes.load_le64(allowance_at))
   if nonzero_count > size { fail :damaged }
 
+  inherited: Inherited? = match version {
+    :common_only => none
+    :with_inherited => parse_inherited_part(bytes)
+  }
+
   layout = Layout { exponent_bits, mantissa_bits }
-  inherited: Inherited? = if version == 2 { parse_inherited(bytes[common_size..]) } else { none }
   history = History.checked(layout, allowance, inherited) else fail :damaged
   Header { layout, size, nonzero_count, history }
 }
 
-fn parse_inherited(bytes: [u8]) -> Inherited fails LoadRefusal {
-  if bytes.size < inherited_size { fail :cut_short }
-  mantissa_bits = RoundingBits.of(bytes[0]) else fail :damaged
-  Inherited { mantissa_bits, variance: F64.from_bits(bytes.load_le64(1)) }
+fn parse_inherited_part(header: [u8]) -> Inherited fails LoadRefusal {
+  if header.size < common_size + inherited_size { fail :cut_short }
+  mantissa_bits = RoundingBits.of(header[inherited_bits_at]) else fail :damaged
+  Inherited { mantissa_bits, variance: F64.from_bits(header.load_le64(inherited_variance_at)) }
 }
 
 // Checks all of a save, and returns its header and its body.
 pub fn checked(bytes: [u8]) -> (Header, [u8]) fails LoadRefusal {
   header = Header.parse(bytes)
-  start = common_size + extension_size(bytes)
+  start = header.version().header_size
   end = start + header.body_size()
   checksum = bytes.le32(end) else fail :cut_short
   body = bytes[start..end]

@@ -56,8 +56,7 @@ pub fn Counters.load_in_pieces<E>(
   claim if fails :too_large(needed) { needed > max_bytes }
 
   var input = pieces.Input()
-  common = input.read(save_format.common_size, next)
-  header = Header.parse(common + input.read(save_format.extension_size(common), next))
+  header = Header.read(size => input.read(size, next))
 
   // One that's too large is still read, since it may turn out to be damaged or cut short instead.
   var loaded: Counters? = if header.array_bytes() <= max_bytes {
