@@ -164,16 +164,30 @@ pub fn checked(bytes: [u8]) -> (Header, [u8]) fails LoadRefusal {
   header = Header.parse(bytes)
   start = header.version().header_size
   end = start + header.body_size()
-  checksum = bytes.le32(end) else fail :cut_short
-  body = bytes[start..end]
-  if bytes.size > end + checksum_size or checksum != crc.crc32(header.checksum(), body) {
-    fail :damaged
-  }
+  body = bytes.slice(start, end) else fail :cut_short
+  check_ending(bytes[end..], saved => is_intact(header, body, saved), has_more: () => false)
+  (header, body)
+}
 
+fn is_intact(header: Header, body: [u8], saved_checksum: u32) -> Bool {
+  if crc.crc32(header.checksum(), body) != saved_checksum { return false }
   var reader = BodyReader(header)
   reader.check(body)
-  if not reader.is_sound() { fail :damaged }
-  (header, body)
+  reader.is_sound()
+}
+
+// A body has to be followed by its checksum, and then by nothing. `is_body_intact` is given that
+// checksum, and `has_more` says whether the source goes on past `after_body`. The first may be
+// slow, and the second may wait or fail, so neither is asked once the answer is known.
+pub fn check_ending<E>(
+  after_body: [u8],
+  is_body_intact: fn(u32) -> Bool,
+  has_more: fn() -> Bool fails E,
+) fails E | LoadRefusal {
+  checksum = after_body.le32(0) else fail LoadRefusal.cut_short
+  if after_body.size > checksum_size or not is_body_intact(checksum) or has_more() {
+    fail LoadRefusal.damaged
+  }
 }
 
 // Whether a group has valid codes in its first `count` lanes, and nothing else.

@@ -81,11 +81,11 @@ pub fn Counters.load_in_pieces<E>(
     }
   }
 
-  saved_checksum =
-    input.read(save_format.checksum_size, next).le32(0) else fail LoadRefusal.cut_short
-  if saved_checksum != checksum or not reader.is_sound() or input.read(1, next).size > 0 {
-    fail LoadRefusal.damaged
-  }
+  save_format.check_ending(
+    input.read(save_format.checksum_size, next),
+    saved => saved == checksum and reader.is_sound(),
+    has_more: () => input.read(1, next).size > 0,
+  )
 
   take loaded else fail LoadRefusal.too_large(header.array_bytes())
 }

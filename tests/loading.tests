@@ -111,6 +111,13 @@ test "a read that fails stops the load, and the caller gets its failure, even at
   }
 }
 
+test "a save with a wrong last checksum is refused without waiting for its source to end" {
+  var changed = five_counters().save()
+  changed[changed.size - 1] ^= 1
+  var pieces: List<List<u8>> = [changed]
+  expect Counters.load_in_pieces(() => pieces.pop() else panic("it read on")) fails :damaged
+}
+
 test "every allowance that halving and merging reach loads, up to infinity" {
   var counters = holding([7])
   for _ in 0..40 {
