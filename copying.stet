@@ -104,7 +104,7 @@ pub fn Counters.copy_as(self, layout: Layout, random: fn() -> u64) -> Counters f
     if count < layout.maximum() { largest = max(largest, count) }
   }
 
-  prove every i in 0..@size { layouts.may_copy(@get(i), layout, copied.get(i)) }
+  prove every i in 0..@size { layouts.may_store(layout, @get(i), copied.get(i)) }
 
   copied.history = @history.copied(from: @layout, to: layout, largest)
   copied

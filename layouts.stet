@@ -161,14 +161,18 @@ pub spec fn Layout.may_round(self, count: Int, to: u64) -> Bool {
   count >= 0 and (to == @value_below(count) or to == @value_above(count))
 }
 
-// The rules for a counter's value after an amount is added to it.
+// The rules for a counter's value once it has been given a count, whether that's a sum or a copy.
+pub spec fn may_store(layout: Layout, count: Int, value: u64) -> Bool {
+  layout.may_round(count, to: value)
+    and (if count <= layout.exact_up_to() { value == count } else { value >= layout.exact_up_to() })
+    and (count < layout.maximum() or value == layout.maximum())
+}
+
+// The rules for a counter's value after another counter's is added to it.
 pub spec fn Layout.may_add(self, before: u64, amount: u64, after: u64) -> Bool {
-  sum = before + amount
-  @may_round(sum, to: after)
+  may_store(self, before + amount, after)
     and after >= before
     and after >= min(amount, @maximum())
-    and (if sum <= @exact_up_to() { after == sum } else { after >= @exact_up_to() })
-    and (sum < @maximum() or after == @maximum())
     and (amount > 0 or after == before)
 }
 
@@ -267,18 +271,11 @@ pub spec fn is_sum(layout: Layout, code: u64, mine: u64, theirs: u64) -> Bool {
     and value_of(layout, code) >= max(value_of(layout, mine), value_of(layout, theirs))
 }
 
-// The rules for a counter's value in a copy.
-pub spec fn may_copy(before: u64, to: Layout, after: u64) -> Bool {
-  to.may_round(before, to: after)
-    and (before < to.maximum() or after == to.maximum())
-    and (if before <= to.exact_up_to() { after == before } else { after >= to.exact_up_to() })
-}
-
 // Whether copying a counter from another layout may give this code.
 pub spec fn is_copy(layout: Layout, code: u64, from: Layout, original: u64) -> Bool {
   opaque
 
-  may_copy(value_of(from, original), layout, value_of(layout, code))
+  may_store(layout, value_of(from, original), value_of(layout, code))
 }
 
 // Whether a number of increments may give this code. Each one advances it by at most 1, and always

@@ -80,7 +80,7 @@ proof fn scaling(layout: Layout, flags: u64, code: u64) {
   lane_laws.no_carry(0, flags, code, layout.width(), lane_count(layout))
 }
 
-proof fn copying(lanes: Lanes, code: u64) {
+proof fn repeating_in_every_lane(lanes: Lanes, code: u64) {
   spec layout = lanes.layout
 
   require code < 1 << layout.width()
@@ -101,7 +101,7 @@ proof fn low_masks(lanes: Lanes, bits: Int) {
   claim is_group(layout, lanes.ones << bits) and is_group(layout, masks)
   claim every i in 0..lane_count(layout) { lane(layout, u64(masks), i) == (1 << bits) - 1 }
 
-  copying(lanes, u64(1 << bits))
+  repeating_in_every_lane(lanes, u64(1 << bits))
   subtracting(layout, u64(lanes.ones << bits), lanes.ones)
 }
 
@@ -181,17 +181,17 @@ proof fn nonzero_laws(lanes: Lanes, group: u64) {
 
 proof fn comparing(lanes: Lanes, group: u64, code: u64) {
   spec layout = lanes.layout
-  spec copies = lanes.ones * code
+  spec repeated = lanes.ones * code
 
   require code < 1 << layout.width()
 
-  claim is_group(layout, copies)
+  claim is_group(layout, repeated)
   claim every i in 0..lane_count(layout) {
-    (lane(layout, group ^ u64(copies), i) == 0) == (lane(layout, group, i) == code)
+    (lane(layout, group ^ u64(repeated), i) == 0) == (lane(layout, group, i) == code)
   }
 
-  copying(lanes, code)
-  bitwise(layout, group, u64(copies))
+  repeating_in_every_lane(lanes, code)
+  bitwise(layout, group, u64(repeated))
 }
 
 proof fn high_bits_laws(lanes: Lanes, group: u64) {
@@ -206,7 +206,7 @@ proof fn high_bits_laws(lanes: Lanes, group: u64) {
     masking(lane(layout, group, i), layout.mantissa_bits + 1)
   }
 
-  copying(lanes, low_mask(layout.mantissa_bits + 1))
+  repeating_in_every_lane(lanes, low_mask(layout.mantissa_bits + 1))
   bitwise(layout, group, u64(masks))
 }
 
