@@ -85,3 +85,11 @@ proof fn halving_laws(layout: Layout, code: u64, random: u64, keeps_full: Bool) 
 
   layouts.halving_halves_the_value(layout, code, random)
 }
+
+proof fn counts_need_no_rounding(counters: Counters) {
+  claim every i in 0..counters.size {
+    counters.layout.may_round(counters.get(i), to: counters.get(i))
+  } by {
+    layouts.values_need_no_rounding(counters.layout, counters.code(i))
+  }
+}
