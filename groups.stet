@@ -36,6 +36,14 @@ pub spec fn has_valid_codes(layout: Layout, group: u64) -> Bool {
     and every i in 0..lane_count(layout) { lane(layout, group, i) <= full_code(layout) }
 }
 
+// Whether a group has valid codes in its first `count` lanes, and nothing else.
+pub spec fn holds_codes(layout: Layout, group: u64, count: Int) -> Bool {
+  opaque
+
+  has_valid_codes(layout, group)
+    and every i in count..lane_count(layout) { lane(layout, group, i) == 0 }
+}
+
 pub inline fn has_code_past_full(layout: Layout, group: u64) -> Bool {
   claim if not result and is_group(layout, group) { has_valid_codes(layout, group) }
 

@@ -3,7 +3,7 @@
 import crc
 import ./error_history { History, Inherited, RoundingBits }
 import ./fields
-import ./groups { Lanes, lane, lane_count }
+import ./groups { Lanes, holds_codes, lane, lane_count }
 import ./layouts { ExponentBits, Layout, MantissaBits, full_code }
 import ./proofs/lane_laws
 
@@ -188,14 +188,6 @@ pub fn check_ending<E>(
   if after_body.size > checksum_size or not is_body_intact(checksum) or has_more() {
     fail LoadRefusal.damaged
   }
-}
-
-// Whether a group has valid codes in its first `count` lanes, and nothing else.
-pub spec fn holds_codes(layout: Layout, group: u64, count: Int) -> Bool {
-  opaque
-
-  groups.has_valid_codes(layout, group)
-    and every i in count..lane_count(layout) { lane(layout, group, i) == 0 }
 }
 
 pub data Group { first: Size, codes: u64 }

@@ -123,8 +123,8 @@ fn Counters.empty_for(header: Header) -> Counters {
   counters
 }
 
-// Adds the counts in a saved body, or in its next block. It goes by groups, as `merge` does, so
-// given a whole body it draws the same random numbers.
+// Adds the counts in a saved body, or in its next block. Given a whole body, it draws the same
+// random numbers as `merge`, since it only skips empty groups, and those draw none.
 fn Counters.add_body(edit self, edit reader: BodyReader, bytes: [u8], random: fn() -> u64) {
   require reader.header.size == @size, reader.header.layout == @layout
 
@@ -137,27 +137,8 @@ fn Counters.add_body(edit self, edit reader: BodyReader, bytes: [u8], random: fn
   while reader.next_group(bytes, edit at) is some(group) {
     decreases @size - reader.next_index
 
-    @add_group(lanes, group.first, group.codes, random)
+    @merge_group(lanes, group.first, group.codes, random)
   }
-}
-
-inline fn Counters.add_group(
-  edit self,
-  lanes: Lanes,
-  first: Size,
-  group: u64,
-  random: fn() -> u64,
-) {
-  proved require lanes.layout == @layout and first < @size
-  proved require save_format.holds_codes(@layout, group, @size - first)
-
-  claim every index in 0..@size {
-    code_in(@words, @layout, index) >= code_in(old @words, @layout, index)
-  }
-
-  sums = lanes.merged(@group(first), group, random)
-  proof sums_laws(@layout, sums, @group(first), group)
-  @set_group(first, sums)
 }
 
 fn Counters.nonzero_count(self) -> u64 {

@@ -271,9 +271,7 @@ pub fn Counters.merge(edit self, other: Counters, random: fn() -> u64) fails Mis
       }
     }
 
-    sums = lanes.merged(@group(first), other.group(first), random)
-    proof sums_laws(@layout, sums, @group(first), other.group(first))
-    @set_group(first, sums)
+    @merge_group(lanes, first, other.group(first), random)
   }
 
   prove every index in 0..@size {
@@ -283,6 +281,32 @@ pub fn Counters.merge(edit self, other: Counters, random: fn() -> u64) fails Mis
   }
 
   @history = @history.merged(other.history)
+}
+
+// Adds another array's group, or a save's, to the one that begins with this counter.
+inline fn Counters.merge_group(
+  edit self,
+  lanes: Lanes,
+  first: Size,
+  group: u64,
+  random: fn() -> u64,
+) {
+  proved require lanes.layout == @layout and first < @size
+  proved require groups.holds_codes(@layout, group, @size - first)
+
+  claim every index in 0..@size {
+    code = code_in(@words, @layout, index)
+    before = code_in(old @words, @layout, index)
+    if first <= index < first + lane_count(@layout) {
+      code >= before and layouts.is_sum(@layout, code, before, lane(@layout, group, index - first))
+    } else {
+      code == before
+    }
+  }
+
+  sums = lanes.merged(@group(first), group, random)
+  proof sums_laws(@layout, sums, @group(first), group)
+  @set_group(first, sums)
 }
 
 // Halves every count, as a way to let old events fade. An odd count goes up or down at random. A
