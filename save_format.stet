@@ -1,4 +1,4 @@
-// The bytes of a saved array: a header, a body and a checksum. README.md describes them exactly.
+// The bytes of a saved array: a header, a body and a checksum. FORMAT.md describes them exactly.
 // Users keep these bytes, so any change needs a new version, and the old ones still have to load.
 import crc
 import ./error_history { History, Inherited, RoundingBits }

@@ -183,6 +183,12 @@ test "contents that no array could have are damaged, though their checksums are 
   for saved in impossible_saves() { expect load(saved, max_bytes) fails :damaged }
 }
 
+test "an impossible allowance is only called damage once the whole header is there" {
+  saved = Save { version: 2, size: 1, allowance: 0.3 }.bytes()
+  expect load(saved[..each(38..47)]) fails :cut_short
+  expect load(saved[..47]) fails :damaged
+}
+
 test "a body with the right checksum only loads if it's just what its array saves" (seed: u64) {
   var rng = random.new(seed)
   layouts = model.all_layouts()

@@ -1,4 +1,4 @@
-// A slow and obvious writer of the save format, which can also write what no array would.
+// A slow and obvious writer of FORMAT.md's bytes, which can also write what no array would.
 import crc
 import tinycount { Counters, Layout }
 import ../model

@@ -6,7 +6,7 @@ import ./fixtures { byte, halved_pair, holding, plain_32, scattered, shown, six_
 import ./sample_saves { large_array }
 import ./save_model { Save }
 
-// These three were made from the README with Python's struct and zlib. Users have bytes like them,
+// These three were made from FORMAT.md with Python's struct and zlib. Users have bytes like them,
 // so they must never change.
 const packed_sample = "54494e59434e5401050302000000000000000100000000000000000000000000d03f4775311f"
   + "0600000000000000cd36d313"
