@@ -79,7 +79,6 @@ fn Counters.copy_counts(edit self, original: Counters, random: fn() -> u64) -> u
       original.get(i) <= largest or original.get(i) >= @layout.maximum()
     }
 
-    invariant largest < original.layout.maximum()
     invariant if original.has_only_exact_counts() { largest < original.exact_below() }
 
     count = original.get(index)
